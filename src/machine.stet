@@ -1,0 +1,136 @@
+// One machine. Its true state is private, so the rest of the shop has to go by its last inspection.
+import ./goods { Good }
+import ./parts { Installed, Microns, Setup, Slot, Tool }
+
+const inspection_hours = 3
+const fitting_hours = 2
+const replacement_hours = 4
+
+// The place in the shop that a part is for.
+pub data Place { tool: Tool, slot: Slot }
+
+pub type Job = for_sale(Good) | replacement(place: Place, tolerance: Microns)
+
+pub fn Job.tolerance(self) -> Microns {
+  match self {
+    :for_sale(good) => good.tolerance
+    :replacement(_, tolerance) => tolerance
+  }
+}
+
+pub type Activity = idle | inspecting | fitting(Slot) | cutting(Job)
+
+pub fn Activity.hours(self) -> Size {
+  match self {
+    :idle => 0
+    :inspecting => inspection_hours
+    :fitting(_) => fitting_hours
+    :cutting(:for_sale(good)) => good.hours
+    :cutting(:replacement(_, _)) => replacement_hours
+  }
+}
+
+pub data Inspection { hour: Size, found: Setup }
+
+// What a machine has to show for an hour.
+pub type Outcome = nothing | inspected(Setup) | made(Job, Setup)
+
+pub type Machine {
+  pub readonly tool: Tool,
+  setup: Setup,
+  // This is none from when a part is fitted until the next inspection.
+  pub readonly inspection: Inspection? = none,
+  pub readonly activity: Activity = :idle,
+  pub readonly hours_done: Size = 0,
+}
+  // It only has a job that its last inspection says it can do.
+  claim if @activity is :cutting(job) {
+    @inspection is some(last) and last.found.error() <= job.tolerance()
+  }
+  // That inspection was of the parts that it has now.
+  claim if @inspection is some(last) { is_worn_from(last.found, @setup) }
+  // It never makes its own parts.
+  claim if @activity is :cutting(:replacement(place, _)) { place.tool != @tool }
+  // Only a new part can make it truer.
+  claim every method except [fit] { is_worn_from(old @setup, @setup) }
+
+spec fn is_worn_from(before: Setup, after: Setup) -> Bool {
+  after.screw.serial == before.screw.serial
+    and after.bearing.serial == before.bearing.serial
+    and after.screw.error >= before.screw.error
+    and after.bearing.error >= before.bearing.error
+}
+
+pub fn Machine.new(tool: Tool, setup: Setup) -> Machine { Machine { tool, setup } }
+
+// The error that the last inspection found.
+pub fn Machine.reading(self) -> Microns? { (try @inspection).found.error() }
+
+pub fn Machine.may_take(self, job: Job) -> Bool {
+  is_suited = match job {
+    :for_sale(good) => goods.suits(good, @tool)
+    :replacement(place, _) => place.tool != @tool
+  }
+
+  is_suited and @reading() is some(error) and error <= job.tolerance()
+}
+
+pub fn Machine.start(edit self, job: Job) {
+  require @activity is :idle
+  proved require @may_take(job)
+
+  @activity = :cutting(job)
+}
+
+pub fn Machine.inspect(edit self) {
+  require @activity is :idle
+
+  @activity = :inspecting
+}
+
+pub fn Machine.fit(edit self, slot: Slot, part: Installed) {
+  require @activity is :idle
+
+  @inspection = none
+  @activity = :fitting(slot)
+  @setup.part(slot) = part
+}
+
+pub fn Machine.wear_by(edit self, slot: Slot, amount: Microns) { @setup.wear_by(slot, amount) }
+
+// The chance, in thousandths, that an hour's cutting wears a part by a micron. A loose machine
+// shakes itself looser.
+pub fn Machine.strain(self, slot: Slot) -> Size { base_strain(@tool, slot) + @setup.error() / 3 }
+
+table base_strain(tool: Tool, slot: Slot) -> Size {
+  :lathe   | :screw   => 110
+  :grinder | :bearing => 130
+  :drill   | _        => 85
+  _        | _        => 65
+}
+
+// Works through the hour that ends at `hour`.
+pub fn Machine.work(edit self, hour: Size) -> Outcome {
+  // What it makes has the errors of its real parts, whatever the inspection said.
+  claim if result is :made(job, setup) { setup == old @setup and old @activity == :cutting(job) }
+
+  // An inspection tells the truth.
+  claim @inspection == old @inspection or @inspection == Inspection { hour, found: @setup }
+
+  if @hours_done + 1 < @activity.hours() {
+    @hours_done += 1
+    return :nothing
+  }
+
+  finished = @activity
+  @activity = :idle
+  @hours_done = 0
+  match finished {
+    :idle | :fitting(_) => :nothing
+    :cutting(job) => :made(job, @setup)
+    :inspecting => {
+      @inspection = Inspection { hour, found: @setup }
+      :inspected(@setup)
+    }
+  }
+}
