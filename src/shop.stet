@@ -1,12 +1,14 @@
 // The whole workshop, which runs an hour at a time on its standing orders. It uses no ports, so a
 // seed and the player's choices decide everything.
+import arrays
 import random
 import ./books { Books }
 import ./goods { Good }
 import ./ledger { Ledger, Maker }
 import ./machine { Job, Machine, Place }
-import ./orders { Orders }
-import ./parts { Installed, Microns, Setup, Slot, Tool }
+import ./orders { Dial, Direction, Orders }
+import ./parts { Installed, Microns, Serial, Setup, Slot, Tool }
+import ./spares { Bench, Spares }
 
 // About once in this many hours of cutting, a part takes a knock.
 const hours_between_knocks = 700
@@ -22,7 +24,12 @@ pub data Station {
   is_inspection_requested: Bool = false,
 }
 
-pub type Event = first_sale(Good) | scrapped(Tool, Good, Microns) | knock(Place) | clock(Size)
+pub type Event =
+  | first_sale(Good)
+  | scrapped(Tool, Good, Microns)
+  | knock(Place)
+  | fitted(Place, Serial)
+  | clock(Size)
 
 pub data News { hour: Size, event: Event }
 
@@ -30,6 +37,7 @@ pub type Shop {
   pub readonly hour: Size = 0,
   pub readonly stations: [Station; 3],
   pub readonly ledger: Ledger,
+  pub readonly spares: Spares = Spares(),
   pub readonly books: Books = Books(),
   pub readonly news: List<News> = [],
   rng: random.Rng,
@@ -66,6 +74,16 @@ pub fn Shop.new(seed: Int) -> Shop {
 
 pub fn Shop.station(self, tool: Tool) -> read Station { @stations[Int(tool)] }
 
+pub fn Shop.turn(edit self, tool: Tool, dial: Dial, direction: Direction) {
+  @stations[Int(tool)].orders.turn(dial, direction)
+}
+
+// Gives every machine this one's setting of the dial.
+pub fn Shop.copy_to_all(edit self, tool: Tool, dial: Dial) {
+  setting = @station(tool).orders.setting(dial)
+  for edit station in @stations { station.orders.set(dial, setting) }
+}
+
 pub fn Shop.toggle_good(edit self, tool: Tool, good: Good) {
   @stations[Int(tool)].orders.toggle(good)
 }
@@ -75,6 +93,11 @@ pub fn Shop.request_inspection(edit self, tool: Tool) {
   @stations[Int(tool)].is_inspection_requested = true
 }
 
+// Orders both of a machine's parts, however little they've worn.
+pub fn Shop.request_rebuild(edit self, tool: Tool) {
+  for slot in Slot.all { @spares.order(Place { tool, slot }) }
+}
+
 pub fn Shop.run_hour(edit self) {
   @hour += 1
   for tool in Tool.all {
@@ -82,9 +105,14 @@ pub fn Shop.run_hour(edit self) {
     @work(tool)
   }
 
+  @spares.work(edit @ledger, @bench())
   for tool in Tool.all {
     if @station(tool).machine.activity is :idle { @assign(tool) }
   }
+}
+
+pub fn Shop.bench(self) -> Bench {
+  Bench { hands: 1, finest: 60, passes: arrays.map(@stations, station => station.orders.passes) }
 }
 
 fn Shop.wear(edit self, tool: Tool) {
@@ -105,7 +133,10 @@ fn Shop.work(edit self, tool: Tool) {
     :nothing => {}
     :inspected(found) => @review_inspection(tool, found)
     :made(:for_sale(good), setup) => @deliver(good, Maker { tool, setup, hour: @hour })
-    :made(:replacement(_, _), _) => panic("nothing orders a replacement yet")
+    :made(:replacement(place, _), setup) => {
+      serial = @ledger.record(:machine_part(place.slot), :cut(Maker { tool, setup, hour: @hour }))
+      @spares.move_to(place, :finishing(serial, 0))
+    }
   }
 }
 
@@ -114,6 +145,10 @@ fn Shop.review_inspection(edit self, tool: Tool, found: Setup) {
   station.is_inspection_requested = false
   station.readings.push(found.error())
   if station.readings.size > readings_kept { station.readings.remove(0) }
+
+  for slot in Slot.all {
+    if found.part(slot).wear() >= station.orders.wear_limit { @spares.order(Place { tool, slot }) }
+  }
 }
 
 fn Shop.deliver(edit self, good: Good, maker: Maker) {
@@ -128,9 +163,30 @@ fn Shop.deliver(edit self, good: Good, maker: Maker) {
 
 // Finds an idle machine something to do. Upkeep comes before goods.
 fn Shop.assign(edit self, tool: Tool) {
+  part_to_cut = @spares.wanted().first_where(place => @maker_for(place) == tool)
   edit station = @stations[Int(tool)]
-  if station.is_inspection_due(@hour) { return station.machine.inspect() }
-  if station.best_good() is some(good) { station.machine.start(:for_sale(good)) }
+  if @spares.take_ready(tool) is some((slot, serial)) {
+    station.machine.fit(slot, Installed(serial, @ledger.parts[serial].error))
+    @report(:fitted(Place { tool, slot }, serial))
+  } else if station.is_inspection_due(@hour) {
+    station.machine.inspect()
+  } else if part_to_cut is some(place) {
+    @stations[Int(tool)].machine.start(@replacement_job(place))
+    @spares.move_to(place, :cutting)
+  } else if station.best_good() is some(good) {
+    station.machine.start(:for_sale(good))
+  }
+}
+
+fn Shop.replacement_job(self, place: Place) -> Job {
+  :replacement(place, @station(place.tool).orders.tolerance)
+}
+
+// Of the machines that may cut a part for this place, the one with the best reading.
+pub fn Shop.maker_for(self, place: Place) -> Tool? {
+  Tool.all
+    .filter(tool => @station(tool).machine.may_take(@replacement_job(place)))
+    .min_by(tool => @station(tool).machine.reading() else panic("it may take a job"))
 }
 
 fn Station.is_inspection_due(self, hour: Size) -> Bool {

@@ -27,3 +27,96 @@ test "an inspection that's asked for comes once, after the job in hand" {
   shop.run_for(30)
   expect shop.station(:drill).readings.size == 2 and shop.station(:lathe).readings.size == 1
 }
+
+fn Shop.set_all(edit self, dial: Dial, setting: Size) {
+  for edit station in @stations { station.orders.set(dial, setting) }
+}
+
+test "a replacement is cut on the truer of the other machines, finished and fitted" {
+  (tool, expected_maker) = each((Tool.lathe, Tool.grinder), (Tool.grinder, Tool.drill))
+  var shop = Shop(1)
+  shop.request_rebuild(tool)
+  shop.run_for(50)
+  last = shop.station(tool).machine.inspection else panic("it wasn't inspected again")
+  for slot in Slot.all {
+    part = shop.ledger.parts[last.found.part(slot).serial]
+    expect part.origin is :cut(maker) and maker.tool == expected_maker
+    expect part.passes == 3 and part.error == last.found.part(slot).error_when_new
+  }
+}
+
+test "a replacement waits until a machine can meet its tolerance" {
+  var shop = Shop(1)
+  shop.set_all(:tolerance, 200)
+  shop.request_rebuild(:lathe)
+  shop.run_for(40)
+  expect shop.ledger.parts.size == 6 and shop.spares.wanted().size == 2
+  shop.set_all(:tolerance, 400)
+  shop.run_for(20)
+  expect shop.ledger.parts.size == 8
+}
+
+test "with no hand finishing, the whole shop drifts until it can't make a hinge" {
+  var shop = Shop(each(0..5))
+  shop.set_all(:passes, 0)
+  shop.run_for(24 * 60)
+  expect shop.stations.all(station => station.readings.last() is some(error) and error > 500)
+}
+
+test "a penniless shop that's as loose as can be is brought back by hand" {
+  var shop = Shop(each(0..5))
+  for edit station in shop.stations {
+    for slot in Slot.all { station.machine.wear_by(slot, parts.max_error) }
+  }
+
+  shop.set_all(:tolerance, parts.max_error)
+  shop.set_all(:passes, 12)
+  for tool in Tool.all { shop.request_rebuild(tool) }
+  shop.run_for(24 * 20)
+  expect shop.stations.all(station => station.readings.last() is some(error) and error <= 500)
+  expect shop.books.money > 0
+}
+
+type Move =
+  | wait(u8)
+  | turn(Tool, Dial, Direction)
+  | toggle(Tool, Good)
+  | inspect(Tool)
+  | rebuild(Tool)
+
+// Keeps its own list of what's installed, from the news alone, to check the ledger against.
+fn run_audited_hour(edit shop: Shop, edit installed: [[Serial; 2]; 3]) {
+  known = shop.ledger.parts.size
+  shop.run_hour()
+  for part in shop.ledger.parts[known..] {
+    :cut(maker) = part.origin else panic("a part came from nowhere")
+    expect [maker.setup.screw.serial, maker.setup.bearing.serial] == installed[Int(maker.tool)]
+  }
+
+  for item in shop.news.filter(item => item.hour == shop.hour) {
+    :fitted(place, serial) = item.event else continue
+    part = shop.ledger.parts[serial]
+    expect part.kind == :machine_part(place.slot)
+    expect part.origin is :cut(maker) and maker.tool != place.tool
+    expect installed.all(serials => not serials.has(serial))
+    installed[Int(place.tool)][Int(place.slot)] = serial
+  }
+}
+
+test "whatever the player does, the records are true" (seed: Int, moves: List<Move>) {
+  var shop = Shop(seed)
+  var installed: [[Serial; 2]; 3] = [[0, 1], [2, 3], [4, 5]]
+  for move in moves {
+    match move {
+      :wait(hours) => for _ in 0..hours { run_audited_hour(edit shop, edit installed) }
+      :turn(tool, dial, direction) => shop.turn(tool, dial, direction)
+      :toggle(tool, good) => shop.toggle_good(tool, good)
+      :inspect(tool) => shop.request_inspection(tool)
+      :rebuild(tool) => shop.request_rebuild(tool)
+    }
+
+    expect Set.of(shop.spares.queue.map(spare => spare.place)).size == shop.spares.queue.size
+  }
+
+  expect shop.books.money == Good.all.sum(good => shop.books.tally(good).sold * good.price)
+}
