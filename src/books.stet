@@ -29,6 +29,12 @@ pub fn Books.deliver(edit self, good: Good, error: Microns) -> Bool {
   true
 }
 
+pub fn Books.pay(edit self, price: Size) {
+  proved require price <= @money
+
+  @money -= price
+}
+
 pub fn Books.clocks(self) -> Size {
   min(@tally(:arbor).sold, min(@tally(:wheel).sold, @tally(:pinion).sold)) / pieces_per_clock
 }

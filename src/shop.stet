@@ -9,6 +9,7 @@ import ./machine { Job, Machine, Place }
 import ./orders { Dial, Direction, Orders }
 import ./parts { Installed, Microns, Serial, Setup, Slot, Tool }
 import ./spares { Bench, Spares }
+import ./upgrades { Level, Levels, Upgrade }
 
 // About once in this many hours of cutting, a part takes a knock.
 const hours_between_knocks = 700
@@ -29,6 +30,7 @@ pub type Event =
   | scrapped(Tool, Good, Microns)
   | knock(Place)
   | fitted(Place, Serial)
+  | bought(Upgrade, Level)
   | clock(Size)
 
 pub data News { hour: Size, event: Event }
@@ -39,6 +41,7 @@ pub type Shop {
   pub readonly ledger: Ledger,
   pub readonly spares: Spares = Spares(),
   pub readonly books: Books = Books(),
+  pub readonly levels: Levels = Levels {},
   pub readonly news: List<News> = [],
   rng: random.Rng,
 }
@@ -98,6 +101,19 @@ pub fn Shop.request_rebuild(edit self, tool: Tool) {
   for slot in Slot.all { @spares.order(Place { tool, slot }) }
 }
 
+pub fn Shop.can_buy(self, upgrade: Upgrade) -> Bool {
+  @levels.next_offer(upgrade) is some(offer) and offer.price <= @books.money
+}
+
+pub fn Shop.buy(edit self, upgrade: Upgrade) {
+  require @can_buy(upgrade)
+
+  level = @levels.level(upgrade) + 1
+  @books.pay(upgrades.offer(upgrade, level).price)
+  @levels.level(upgrade) = level
+  @report(:bought(upgrade, level))
+}
+
 pub fn Shop.run_hour(edit self) {
   @hour += 1
   for tool in Tool.all {
@@ -112,7 +128,11 @@ pub fn Shop.run_hour(edit self) {
 }
 
 pub fn Shop.bench(self) -> Bench {
-  Bench { hands: 1, finest: 60, passes: arrays.map(@stations, station => station.orders.passes) }
+  Bench {
+    hands: upgrades.hand_count(@levels.hands),
+    finest: upgrades.finest_error(@levels.abrasive),
+    passes: arrays.map(@stations, station => station.orders.passes),
+  }
 }
 
 fn Shop.wear(edit self, tool: Tool) {
@@ -120,7 +140,8 @@ fn Shop.wear(edit self, tool: Tool) {
 
   for slot in Slot.all {
     edit worn = @stations[Int(tool)].machine
-    if @rng.below(1000) < worn.strain(slot) { worn.wear_by(slot, 1) }
+    chance = worn.strain(slot) * upgrades.wear_percent(@levels.oil) / 100
+    if @rng.below(1000) < chance { worn.wear_by(slot, 1) }
     if @rng.below(hours_between_knocks) == 0 {
       worn.wear_by(slot, @rng.between(5, 25))
       @report(:knock(Place { tool, slot }))

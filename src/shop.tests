@@ -120,3 +120,12 @@ test "whatever the player does, the records are true" (seed: Int, moves: List<Mo
 
   expect shop.books.money == Good.all.sum(good => shop.books.tally(good).sold * good.price)
 }
+
+test "an upgrade is paid for, and takes effect" {
+  var shop = Shop(1)
+  expect not shop.can_buy(:hands)
+  while shop.books.money < 250 { shop.run_hour() }
+  before = shop.books.money
+  shop.buy(:hands)
+  expect shop.books.money == before - 250 and shop.bench().hands == 2
+}
