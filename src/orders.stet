@@ -21,7 +21,7 @@ fn Dial.settings(self) -> List<Size> {
     :inspection_interval => [6, 12, 24, 36, 48, 72, 120, 240]
     :wear_limit => [1, 2, 3, 5, 8, 12, 20, 30, 50, 100]
     :tolerance => [15, 20, 30, 50, 75, 100, 150, 200, 300, 400, 500, 750, 1000, parts.max_error]
-    :passes => [0, 1, 2, 3, 4, 5, 6, 7, 8, 10, 12, 16]
+    :passes => [0, 1, 2, 3, 4, 5, 6, 7, 8, 10, 12]
   }
 }
 

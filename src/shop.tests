@@ -72,8 +72,10 @@ test "a penniless shop that's as loose as can be is brought back by hand" {
   shop.set_all(:tolerance, parts.max_error)
   shop.set_all(:passes, 12)
   for tool in Tool.all { shop.request_rebuild(tool) }
-  shop.run_for(24 * 20)
-  expect shop.stations.all(station => station.readings.last() is some(error) and error <= 500)
+
+  // The first six parts take 39 days, and the machines that are mended first wear as they wait.
+  shop.run_for(24 * 120)
+  expect shop.stations.all(station => station.readings.last() is some(error) and error < 300)
   expect shop.books.money > 0
 }
 
@@ -128,4 +130,37 @@ test "an upgrade is paid for, and takes effect" {
   before = shop.books.money
   shop.buy(:hands)
   expect shop.books.money == before - 250 and shop.bench().hands == 2
+}
+
+// Runs a shop for 150 days on good orders, and buys whatever it can.
+fn well_run(seed: Int, inspection_interval: Size) -> Shop {
+  var shop = Shop(seed)
+  shop.set_all(:inspection_interval, inspection_interval)
+  shop.set_all(:wear_limit, 3)
+  shop.set_all(:passes, 6)
+  for _ in 0..150 {
+    shop.run_for(24)
+    for upgrade in Upgrade.all {
+      if shop.can_buy(upgrade) { shop.buy(upgrade) }
+    }
+  }
+
+  shop
+}
+
+test "good orders reach a clock, and each clock part is in the ledger" {
+  shop = well_run(each(0..5), 24)
+  expect shop.books.clocks() > 0
+  for good in Good.all.filter(good => good.is_clock_part()) {
+    tally = shop.books.tally(good)
+    recorded = shop.ledger.parts.count(part => part.kind == :clock_part(good))
+    expect recorded == tally.sold + tally.scrapped
+  }
+}
+
+fn Shop.scrap(self) -> Int { Good.all.sum(good => @books.tally(good).scrapped) }
+
+test "rare inspections make far more scrap" {
+  seed = each(0..5)
+  expect well_run(seed, 240).scrap() > 2 * well_run(seed, 24).scrap()
 }

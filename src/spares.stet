@@ -3,7 +3,9 @@ import ./ledger { Ledger }
 import ./machine { Place }
 import ./parts { Microns, Serial, Slot, Tool }
 
-pub const hours_per_pass = 4
+// Each pass is slower than the last, so it's quicker to gain accuracy over several generations than
+// to force it on one part.
+pub fn hours_for_pass(passes_done: Size) -> Size { 2 * (passes_done + 1) }
 
 pub type Stage = wanted | cutting | finishing(serial: Serial, hours_done: Size) | ready(Serial)
 
@@ -58,8 +60,9 @@ pub fn Spares.work(edit self, edit records: Ledger, bench: Bench) {
       spare.stage = :ready(serial)
     } else if free_hands > 0 {
       free_hands -= 1
-      spare.stage = :finishing(serial, (hours_done + 1) % hours_per_pass)
-      if hours_done + 1 == hours_per_pass { records.finish_by_hand(serial, bench.finest) }
+      is_pass_done = hours_done + 1 >= hours_for_pass(part.passes)
+      spare.stage = :finishing(serial, if is_pass_done { 0 } else { hours_done + 1 })
+      if is_pass_done { records.finish_by_hand(serial, bench.finest) }
     }
   }
 }

@@ -12,10 +12,11 @@ fn worked(hours: Size, bench: Bench) -> (Spares, List<Microns>) {
 
 test "each pair of hands finishes one part at a time" {
   bench = Bench { hands: 1, finest: 1, passes: [2, 2, 2] }
-  expect worked(3, bench).1 == [100, 100]
-  expect worked(8, bench).1 == [64, 100]
-  expect worked(12, bench).1 == [64, 80]
-  expect worked(8, Bench { ..bench, hands: 2 }).1 == [64, 64]
+  expect worked(1, bench).1 == [100, 100]
+  expect worked(5, bench).1 == [80, 100]
+  expect worked(6, bench).1 == [64, 100]
+  expect worked(8, bench).1 == [64, 80]
+  expect worked(6, Bench { ..bench, hands: 2 }).1 == [64, 64]
 }
 
 test "a part that needs no finishing doesn't wait for the bench" {
