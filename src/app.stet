@@ -1,7 +1,15 @@
 // The shop, and the state of the screen that shows it.
+import ./goods { Good }
 import ./orders { Dial }
 import ./parts { Tool }
 import ./shop { Shop }
+import ./upgrades { Upgrade }
+
+pub table Page | key: Char | title: Str | keys: Str {
+  floor        | '1'       | "Floor"    | "←↑↓→  +/- set  a to all  i inspect  r rebuild"
+  goods        | '2'       | "Goods"    | "←↑↓→  enter stop or resume the order"
+  supplies     | '3'       | "Supplies" | "↑↓  enter buy"
+}
 
 pub table Speed | factor: Size {
   normal        | 1
@@ -18,7 +26,10 @@ pub data App {
   shop: Shop,
   speed: Speed = :normal,
   is_paused: Bool = false,
-  // The cursor is on this machine and this order.
+  page: Page = :floor,
+  // Where the pages' cursors are.
   tool: Tool = :lathe,
   dial: Dial = :passes,
+  good: Good = :hinge,
+  upgrade: Upgrade = :hands,
 }

@@ -1,7 +1,9 @@
 // The frame around the pages, and the keys that work on all of them.
 import extra/term_ui as ui
-import ./app { App }
+import ./app { App, Page }
+import ./pages/catalog
 import ./pages/floor
+import ./pages/supplies
 import ./widgets
 
 // This runs again after every key or timer, so the state only changes inside a handler.
@@ -9,12 +11,17 @@ pub fn show(edit state: App) {
   if not state.is_paused and ui.every("hour", state.speed.beat()) { state.shop.run_hour() }
 
   header(state)
-  ui.with_size((_, rows) => floor.show(edit state, rows))
-  widgets.pair(
-    " ←↑↓→  +/- set  a to all  i inspect  r rebuild",
-    "space pause  f speed  q quit ",
-    widgets.muted,
-  )
+  ui.with_size((_, rows) => match state.page {
+    :floor => floor.show(edit state, rows)
+    :goods => catalog.show(edit state)
+    :supplies => supplies.show(edit state)
+  })
+
+  widgets.pair(" {state.page.keys}", "space pause  f speed  q quit ", widgets.muted)
+
+  for page in Page.all {
+    if ui.is_pressed(:char(page.key)) { state.page = page }
+  }
 
   if ui.is_pressed(:char(' ')) { state.is_paused = not state.is_paused }
   if ui.is_pressed(:char('f')) { state.speed = state.speed.next() }
@@ -22,14 +29,18 @@ pub fn show(edit state: App) {
 }
 
 fn header(state: App) {
-  ui.row(gap: 2, padding: (1, 0), () => {
-    ui.spacer()
-    ui.label("${state.shop.books.money.with_commas()}", style: widgets.good)
-    ui.label(widgets.date(state.shop.hour))
-    if state.is_paused {
-      ui.label("paused", style: widgets.warning)
-    } else {
-      ui.label("{state.speed.factor}×")
+  ui.row(gap: 1, padding: (1, 0), () => {
+    for page in Page.all {
+      style = if page == state.page { widgets.selected } else { widgets.plain }
+      ui.label("{page.key}:{page.title}", style: style)
     }
+
+    ui.spacer()
+    ui.label("${state.shop.books.money.with_commas()} ", style: widgets.good)
+    ui.label(widgets.date(state.shop.hour))
+    ui.label(
+      if state.is_paused { "paused" } else { " {state.speed.factor}×" },
+      style: widgets.warning,
+    )
   })
 }

@@ -58,3 +58,18 @@ test "a rebuild and an inspection can be asked for" {
   expect player.press("r").contains("waits for grinder")
   expect player.press("i").contains("due")
 }
+
+test "an order for goods is stopped and resumed" {
+  var player = Player()
+  expect player.press("2{right}\r").contains("stopped")
+  expect player.watch(4s).count("making") == 2
+  _ = player.press("\r")
+  expect player.watch(1s).count("making") == 3
+}
+
+test "an upgrade can only be bought with enough money" {
+  var player = Player()
+  expect player.press("3{up}\r").contains("Now   tallow")
+  while player.state.shop.books.money < 100 { player.state.shop.run_hour() }
+  expect player.press("\r\r").contains("Now   rapeseed oil")
+}
