@@ -1,7 +1,7 @@
 // The shop, and the state of the screen that shows it.
 import ./goods { Good }
 import ./orders { Dial }
-import ./parts { Tool }
+import ./parts { Serial, Tool }
 import ./shop { Shop }
 import ./upgrades { Upgrade }
 
@@ -9,6 +9,7 @@ pub table Page | key: Char | title: Str | keys: Str {
   floor        | '1'       | "Floor"    | "←↑↓→  +/- set  a to all  i inspect  r rebuild"
   goods        | '2'       | "Goods"    | "←↑↓→  enter stop or resume the order"
   supplies     | '3'       | "Supplies" | "↑↓  enter buy"
+  ledger       | '4'       | "Ledger"   | "↑↓  s/b to its parent screw/bearing  ← back"
 }
 
 pub table Speed | factor: Size {
@@ -32,4 +33,15 @@ pub data App {
   dial: Dial = :passes,
   good: Good = :hinge,
   upgrade: Upgrade = :hands,
+  serial: Serial = 0,
+  // The parts that the player came through to reach this ancestor.
+  trail: List<Serial> = [],
+}
+
+pub fn App.open(edit self, page: Page) {
+  @page = page
+  if page is :ledger {
+    @serial = @shop.ledger.parts.size - 1
+    @trail.clear()
+  }
 }

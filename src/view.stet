@@ -3,6 +3,7 @@ import extra/term_ui as ui
 import ./app { App, Page }
 import ./pages/catalog
 import ./pages/floor
+import ./pages/pedigree
 import ./pages/supplies
 import ./widgets
 
@@ -15,12 +16,13 @@ pub fn show(edit state: App) {
     :floor => floor.show(edit state, rows)
     :goods => catalog.show(edit state)
     :supplies => supplies.show(edit state)
+    :ledger => pedigree.show(edit state)
   })
 
   widgets.pair(" {state.page.keys}", "space pause  f speed  q quit ", widgets.muted)
 
   for page in Page.all {
-    if ui.is_pressed(:char(page.key)) { state.page = page }
+    if ui.is_pressed(:char(page.key)) { state.open(page) }
   }
 
   if ui.is_pressed(:char(' ')) { state.is_paused = not state.is_paused }

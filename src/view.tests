@@ -25,6 +25,7 @@ fn Player.watch(edit self, time: Duration) -> Text {
 }
 
 const up = "\x1b[A"
+const left = "\x1b[D"
 const right = "\x1b[C"
 
 test "the shop works while the player watches" {
@@ -72,4 +73,18 @@ test "an upgrade can only be bought with enough money" {
   expect player.press("3{up}\r").contains("Now   tallow")
   while player.state.shop.books.money < 100 { player.state.shop.run_hour() }
   expect player.press("\r\r").contains("Now   rapeseed oil")
+}
+
+test "the ledger opens at the newest part, and leads to its parents and back" {
+  var player = Player()
+  _ = player.press("r")
+  _ = player.watch(6s)
+  screen = player.press("4")
+  for text in ["Cut on the grinder, day 1 12:00", "grinder's screw #4", "grinder's bearing #5"] {
+    expect screen.contains(text)
+  }
+
+  expect player.press("bb").contains("It came with the shop, at 140 µm.")
+  expect player.press(left) == screen
+  expect player.press(up).contains("Cut on the grinder, day 1 08:00")
 }
