@@ -88,3 +88,13 @@ test "the ledger opens at the newest part, and leads to its parents and back" {
   expect player.press(left) == screen
   expect player.press(up).contains("Cut on the grinder, day 1 08:00")
 }
+
+test "the floor shows the goal, the foreman's advice and the news" {
+  var player = Player()
+  screen = player.watch(4s)
+  for text in ["Next: a cart axle", "Give the lathe's 5 hand passes", "our first rough hinge"] {
+    expect screen.contains(text)
+  }
+
+  expect not player.press("++a").contains("Foreman")
+}

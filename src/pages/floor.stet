@@ -2,6 +2,7 @@
 import extra/term_ui as ui
 import extra/tui { Style }
 import ./art
+import ./bulletin
 import ../app { App }
 import ../machine { Machine, Place }
 import ../orders { Dial }
@@ -9,8 +10,8 @@ import ../parts { Slot, Tool }
 import ../shop { Shop }
 import ../widgets
 
-// A lower screen leaves out the pictures, to keep the orders in sight.
-const rows_for_art = 18
+// A lower screen leaves out the pictures, to keep the orders and the news in sight.
+const rows_for_art = 21
 
 table caption(dial: Dial) -> (Str, Str) {
   :inspection_interval => ("Inspect every", " h")
@@ -32,6 +33,7 @@ pub fn show(edit state: App, rows: Size) {
     () => for tool in Tool.all { machine_panel(state, tool, rows >= rows_for_art) },
   )
   ui.label(" {explanation(state.dial)}", style: widgets.muted)
+  bulletin.show(state.shop)
 
   state.tool = Tool.all[widgets.step(Int(state.tool), Tool.all.size, :left, :right)]
   state.dial = Dial.all[widgets.step(Int(state.dial), Dial.all.size, :up, :down)]

@@ -1,0 +1,66 @@
+// Advice for the player. The foreman changes nothing, and knows only what the player can see.
+import ./goods { Good }
+import ./parts { Tool }
+import ./shop { Shop }
+import ./upgrades { Upgrade }
+
+// Three passes only undo the doubling that comes of having two parents, and a fourth barely keeps
+// ahead of wear.
+pub const advised_passes = 5
+
+const advised_interval = 24
+
+pub type Advice =
+  | finish_more(Tool)
+  | loosen_tolerance(Tool)
+  | rebuild(Tool)
+  | inspect_sooner(Tool)
+  | replace_sooner(Tool)
+  | buy(Upgrade)
+
+// The most pressing thing to do.
+pub fn advice(workshop: Shop) -> Advice? {
+  for tool in Tool.all {
+    if workshop.station(tool).orders.passes < advised_passes { return :finish_more(tool) }
+  }
+
+  for place in workshop.spares.wanted() {
+    if is_all_inspected(workshop) and workshop.maker_for(place) is none {
+      return :loosen_tolerance(place.tool)
+    }
+  }
+
+  for tool in Tool.all {
+    if upkeep_advice(workshop, tool) is some(found) { return found }
+  }
+
+  :buy(try Upgrade.all.first_where(upgrade => workshop.can_buy(upgrade)))
+}
+
+fn is_all_inspected(workshop: Shop) -> Bool {
+  workshop.stations.all(station => station.machine.inspection is not none)
+}
+
+fn upkeep_advice(workshop: Shop, tool: Tool) -> Advice? {
+  station = workshop.station(tool)
+  reading = try station.readings.last()
+
+  // A machine with no work doesn't wear, so no inspection will ever order its parts.
+  has_spare_coming = workshop.spares.queue.any(spare => spare.place.tool == tool)
+  if reading > Good.hinge.tolerance and not has_spare_coming { return :rebuild(tool) }
+
+  interval = station.orders.inspection_interval
+  has_new_scrap = workshop.news.any(
+    item => workshop.hour - item.hour < interval
+      and item.event is :scrapped(maker, _, _)
+      and maker == tool
+  )
+  if has_new_scrap and interval > advised_interval { return :inspect_sooner(tool) }
+  if station.orders.wear_limit > reading / 10 + 1 { :replace_sooner(tool) } else { none }
+}
+
+// The next rung of the ladder, or none once only clock parts are left.
+pub fn next_good(workshop: Shop) -> Good? {
+  finest_sold = Good.all.last_where(good => workshop.books.tally(good).sold > 0) else return :hinge
+  Good.all.first_where(good => good.tolerance < finest_sold.tolerance and not good.is_clock_part())
+}

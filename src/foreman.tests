@@ -1,0 +1,44 @@
+import ./orders { Dial, Direction }
+
+fn follow(edit workshop: Shop, given: Advice) {
+  match given {
+    :finish_more(tool) => workshop.turn(tool, :passes, :up)
+    :loosen_tolerance(tool) => workshop.turn(tool, :tolerance, :up)
+    :rebuild(tool) => workshop.request_rebuild(tool)
+    :inspect_sooner(tool) => workshop.turn(tool, :inspection_interval, :down)
+    :replace_sooner(tool) => workshop.turn(tool, :wear_limit, :down)
+    :buy(upgrade) => workshop.buy(upgrade)
+  }
+}
+
+fn advice_makes_a_clock(edit workshop: Shop, days: Size) -> Bool {
+  for _ in 0..24 * days {
+    workshop.run_hour()
+    if advice(workshop) is some(given) { follow(edit workshop, given) }
+    if workshop.books.clocks() > 0 { return true }
+  }
+
+  false
+}
+
+test "the foreman's advice takes a new shop to its first clock" {
+  var workshop = Shop(each(0..10))
+  expect next_good(workshop) == :hinge
+  expect advice_makes_a_clock(edit workshop, 150)
+  expect next_good(workshop) is none
+}
+
+test "it also brings back a shop that was left on any orders" (
+  seed: Int,
+  turns: List<(Tool, Dial, Direction)>,
+) {
+  var workshop = Shop(seed)
+
+  // Each turn is three steps, so that the ends of the dials are tried often.
+  for (tool, dial, direction) in turns {
+    for _ in 0..3 { workshop.turn(tool, dial, direction) }
+  }
+
+  for _ in 0..24 * 60 { workshop.run_hour() }
+  expect advice_makes_a_clock(edit workshop, 500)
+}

@@ -1,0 +1,75 @@
+// What's under the machines: the next goal, the foreman's advice and the news.
+import extra/term_ui as ui
+import extra/tui { Style }
+import ../books { pieces_per_clock }
+import ../foreman { Advice }
+import ../goods { Good }
+import ../ledger { Ledger }
+import ../shop { Event, Shop }
+import ../upgrades
+import ../widgets
+
+pub fn show(workshop: Shop) {
+  ui.label(" {goal(workshop)}", style: widgets.strong)
+  if foreman.advice(workshop) is some(advice) {
+    ui.label(" Foreman: {words(advice)}", style: widgets.warning)
+  }
+
+  ui.canvas(
+    (edit frame) => for row, item in workshop.news.last_items(frame.rows).reversed() {
+      date = widgets.date(item.hour)
+      (text, style) = headline(workshop.ledger, item.event)
+      frame.put(1, row, date, widgets.muted)
+      frame.put(date.size + 3, row, text, style)
+    }
+  )
+}
+
+fn goal(workshop: Shop) -> Text {
+  if foreman.next_good(workshop) is some(good) {
+    return "Next: a {good.title}, within {good.tolerance} µm. Clock parts need {Good.arbor.tolerance} µm."
+  }
+
+  clocks = workshop.books.clocks()
+  progress = Good.all.filter(good => good.is_clock_part()).map(good => {
+    "{workshop.books.tally(good).sold - clocks * pieces_per_clock}/{pieces_per_clock} {good.name}s"
+  })
+
+  "Clock no. {clocks + 1}: {progress.join(", ")}, each within {Good.arbor.tolerance} µm."
+}
+
+fn words(advice: Advice) -> Text {
+  match advice {
+    :finish_more(tool) =>
+      "Parts inherit their errors. Give the {tool.name}'s {foreman.advised_passes} hand passes."
+    :loosen_tolerance(tool) => "Nothing can cut the {tool.name}'s parts. Raise its \"Cut within\"."
+    :rebuild(tool) => "The {tool.name} can't even make hinges. Select it and press r."
+    :inspect_sooner(tool) => "The {tool.name} is making scrap. Inspect it more often."
+    :replace_sooner(tool) =>
+      "Wear counts for more now. Lower the {tool.name}'s \"Replace at wear\"."
+    :buy(:hands) => "We can afford more hands at the bench. Press 3."
+    :buy(upgrade) => "We can afford a better {upgrade.name}. Press 3."
+  }
+}
+
+fn headline(records: Ledger, event: Event) -> (Text, Style) {
+  match event {
+    :first_sale(good) => ("Sold our first {good.title}, for ${good.price}!", widgets.good)
+    :scrapped(tool, good, error) => (
+      "Scrap from the {tool.name}: a {good.title} at {error} µm, over {good.tolerance}.",
+      widgets.bad,
+    )
+    :knock(place) => ("Clunk! The {place.tool.name}'s {place.slot.name} took a knock.", widgets.bad)
+    :fitted(place, serial) => {
+      part = records.parts[serial]
+      name = "{place.tool.name} {place.slot.name} #{serial}"
+      (
+        "Fitted {name}: {part.origin.error()} → {part.error} µm, generation {part.generation}.",
+        widgets.plain,
+      )
+    }
+    :bought(upgrade, level) =>
+      ("The shop now has {upgrades.offer(upgrade, level).title}.", widgets.good)
+    :clock(number) => ("Clock no. {number} is ticking!", widgets.good)
+  }
+}
