@@ -23,11 +23,14 @@ pub fn Speed.beat(self) -> Duration { 400ms / @factor }
 
 pub fn Speed.next(self) -> Speed { Speed.all[(Int(self) + 1) % Speed.all.size] }
 
+pub type Dialog = help | first_clock(hour: Size)
+
 pub data App {
   shop: Shop,
   speed: Speed = :normal,
   is_paused: Bool = false,
   page: Page = :floor,
+  dialog: Dialog? = none,
   // Where the pages' cursors are.
   tool: Tool = :lathe,
   dial: Dial = :passes,
@@ -36,6 +39,15 @@ pub data App {
   serial: Serial = 0,
   // The parts that the player came through to reach this ancestor.
   trail: List<Serial> = [],
+}
+
+// The shop waits for a player who is reading, but not for one who has yet to see the first clock.
+pub fn App.is_running(self) -> Bool { not @is_paused and @dialog is none | some(:first_clock(_)) }
+
+pub fn App.run_hour(edit self) {
+  had_clock = @shop.books.clocks() > 0
+  @shop.run_hour()
+  if not had_clock and @shop.books.clocks() > 0 { @dialog = :first_clock(@shop.hour) }
 }
 
 pub fn App.open(edit self, page: Page) {

@@ -33,7 +33,7 @@ fn run_on_screen(edit app: App) -> ui.Ending {
 
 fn main() -> u8 {
   _ = cli.read<Options>("workshop") catch e { return cli.report(e) }
-  var app = App { shop: Shop(Random.below(1 << 32)) }
+  var app = App { shop: Shop(Random.below(1 << 32)), dialog: :help }
   ending = run_on_screen(edit app) catch e {
     return io.report(1, "workshop: can't use the terminal: {e}")
   }

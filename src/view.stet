@@ -1,6 +1,7 @@
 // The frame around the pages, and the keys that work on all of them.
 import extra/term_ui as ui
 import ./app { App, Page }
+import ./dialogs
 import ./pages/catalog
 import ./pages/floor
 import ./pages/pedigree
@@ -9,7 +10,7 @@ import ./widgets
 
 // This runs again after every key or timer, so the state only changes inside a handler.
 pub fn show(edit state: App) {
-  if not state.is_paused and ui.every("hour", state.speed.beat()) { state.shop.run_hour() }
+  if state.is_running() and ui.every("hour", state.speed.beat()) { state.run_hour() }
 
   header(state)
   ui.with_size((_, rows) => match state.page {
@@ -28,6 +29,8 @@ pub fn show(edit state: App) {
   if ui.is_pressed(:char(' ')) { state.is_paused = not state.is_paused }
   if ui.is_pressed(:char('f')) { state.speed = state.speed.next() }
   if ui.is_pressed(:char('q')) { ui.quit() }
+  if ui.is_pressed(:char('?')) { state.dialog = :help }
+  dialogs.show(edit state)
 }
 
 fn header(state: App) {
@@ -37,6 +40,7 @@ fn header(state: App) {
       ui.label("{page.key}:{page.title}", style: style)
     }
 
+    ui.label("?:Help")
     ui.spacer()
     ui.label("${state.shop.books.money.with_commas()} ", style: widgets.good)
     ui.label(widgets.date(state.shop.hour))

@@ -98,3 +98,43 @@ test "the floor shows the goal, the foreman's advice and the news" {
 
   expect not player.press("++a").contains("Foreman")
 }
+
+test "the shop waits while the help is open" {
+  var player = Player()
+  expect player.press("?").contains("? brings this back")
+  expect player.watch(1s).contains("day 1 00:00")
+  _ = player.press("\r")
+  expect player.watch(1s).contains("day 1 02:00")
+}
+
+// Plays by the keys alone until the first clock is done.
+fn clockmaker() -> Player {
+  var player = Player()
+  _ = player.press("+++a{up}{up}----a{up}--a3")
+  while player.state.dialog is none {
+    expect player.state.shop.hour < 24 * 200
+    _ = player.press("{up}\r")
+    for _ in 0..24 { player.state.run_hour() }
+  }
+
+  player
+}
+
+test "the first clock is celebrated, and the shop carries on" {
+  var player = clockmaker()
+  hour = player.state.shop.hour
+  expect player.watch(1s).contains("It ticks!") and player.state.shop.hour > hour
+  expect player.press("\r1").contains("Clock no. 2:")
+}
+
+test "no key or size of screen crashes it" (choices: List<u8>, columns: u8, rows: u8) {
+  var player = Player()
+  player.session.resize((columns, rows))
+  _ = player.press("")
+  for choice in choices {
+    events = player.session.active_events()
+    player.session.send_event(events[choice % events.size])
+    for _ in 0..5 { player.state.run_hour() }
+    _ = player.press("")
+  }
+}

@@ -1,0 +1,58 @@
+// The boxes that open over a page.
+import extra/term_ui as ui
+import ./app { App }
+import ./widgets
+
+const help = """
+  Climb from rough hinges to clock parts. The machines work by themselves, and you give the standing orders.
+
+  • A machine's error is its screw's plus its bearing's, in microns (µm).
+    Both wear as it works, and all that it makes has that error.
+  • Its new parts are cut on the other machines, so each starts out about
+    twice as bad as its parents. Left alone, the shop drifts out of true.
+  • A pass of hand finishing takes a fifth off. Three passes break even,
+    and more beat the parents, but the bench is slow and they all share it.
+  • A job goes only to a machine whose last inspection says it can meet
+    the tolerance. If that's out of date, you get scrap.
+
+  To begin, press + twice for 5 hand passes, and a to set all three machines. Keys 1 to 4 change the page, and ? brings this back.
+  """
+
+const clock = """
+  ╭─────────╮
+  │   XII   │
+  │ IX └ III│
+  │   VI    │
+  ╰─┬─────┬─╯
+  """
+
+const pendulum = ["│ o   │", "│  o  │", "│   o │", "│  o  │"]
+
+pub fn show(edit state: App) {
+  dialog = state.dialog else return
+  match dialog {
+    :help => notice(edit state, "The Workshop Runs Itself", 80, () => ui.text(help))
+    :first_clock(hour) => {
+      swing = pendulum[state.shop.hour % pendulum.size]
+      notice(edit state, "It ticks!", 50, () => {
+        ui.text("{clock}\n{swing}\n╰─────╯", style: widgets.warning, align: :center)
+        ui.text(
+          "Three wobbly machines have bred a clock, on {widgets.date(hour)}. Can you keep them true?",
+          align: :center,
+        )
+      })
+    }
+  }
+}
+
+fn notice(edit state: App, title: Str, width: Size, body: fn()) {
+  ui.dialog("notice", title, width: :fixed(width), gap: 1, () => {
+    body()
+    ui.label("enter carry on", style: widgets.muted, align: :center)
+    if ui.is_pressed(:enter) or ui.is_pressed(:escape) or ui.is_pressed(:char(' ')) {
+      state.dialog = none
+    }
+
+    if ui.is_pressed(:char('q')) { ui.quit() }
+  })
+}
