@@ -23,10 +23,12 @@ pub fn Speed.beat(self) -> Duration { 400ms / @factor }
 
 pub fn Speed.next(self) -> Speed { Speed.all[(Int(self) + 1) % Speed.all.size] }
 
-pub type Dialog = help | first_clock(hour: Size)
+pub type Dialog = help | first_clock(hour: Size) | confirm_quit
 
 pub data App {
   shop: Shop,
+  is_saved: Bool = false,
+  save_failure: Text? = none,
   speed: Speed = :normal,
   is_paused: Bool = false,
   page: Page = :floor,

@@ -1,4 +1,5 @@
 // The shop's money, and what it has sold and scrapped.
+import bytes { Bytes }
 import ./goods { Good }
 import ./parts { Microns }
 
@@ -8,6 +9,8 @@ pub const pieces_per_clock = 12
 pub data Tally { sold: Size = 0, scrapped: Size = 0 }
 
 pub type Books { pub readonly money: Size = 0, tallies: Map<Good, Tally> = Map() }
+
+pub Books is Bytes
 
 pub fn Books.new() -> Books { Books {} }
 

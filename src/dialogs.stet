@@ -32,6 +32,7 @@ pub fn show(edit state: App) {
   dialog = state.dialog else return
   match dialog {
     :help => notice(edit state, "The Workshop Runs Itself", 80, () => ui.text(help))
+    :confirm_quit => confirm_quit(edit state)
     :first_clock(hour) => {
       swing = pendulum[state.shop.hour % pendulum.size]
       notice(edit state, "It ticks!", 50, () => {
@@ -53,6 +54,21 @@ fn notice(edit state: App, title: Str, width: Size, body: fn()) {
       state.dialog = none
     }
 
-    if ui.is_pressed(:char('q')) { ui.quit() }
+    if ui.is_pressed(:char('q')) { request_quit(edit state) }
+  })
+}
+
+pub fn request_quit(edit state: App) {
+  if state.is_saved or state.shop.hour == 0 { ui.quit() } else { state.dialog = :confirm_quit }
+}
+
+fn confirm_quit(edit state: App) {
+  ui.dialog("quit", "Close the shop for good?", gap: 1, () => {
+    ui.text(
+      "This shop isn't saved. To keep the next one, name a folder when you start the program."
+    )
+    if ui.is_pressed(:char('y'), help: "quit") { ui.quit() }
+    if ui.is_pressed(:char('n'), help: "stay") or ui.is_pressed(:escape) { state.dialog = none }
+    ui.key_help()
   })
 }

@@ -1,4 +1,5 @@
 // The permanent record of every part that the shop has had.
+import bytes { Bytes }
 import ./goods { Good }
 import ./parts { Microns, Serial, Setup, Slot, Tool }
 
@@ -46,6 +47,8 @@ pub proof fn only_hands_improve(ledger: Ledger) {
     }
   }
 }
+
+pub Ledger is Bytes
 
 pub fn Ledger.new() -> Ledger { Ledger {} }
 

@@ -1,4 +1,5 @@
 // One machine. Its true state is private, so the rest of the shop has to go by its last inspection.
+import bytes { Bytes }
 import ./goods { Good }
 import ./parts { Installed, Microns, Setup, Slot, Tool }
 
@@ -60,6 +61,8 @@ spec fn is_worn_from(before: Setup, after: Setup) -> Bool {
     and after.screw.error >= before.screw.error
     and after.bearing.error >= before.bearing.error
 }
+
+pub Machine is Bytes
 
 pub fn Machine.new(tool: Tool, setup: Setup) -> Machine { Machine { tool, setup } }
 

@@ -1,4 +1,4 @@
-// workshop
+// workshop [FOLDER]
 //
 // Runs an idle workshop on the terminal until the player quits.
 import cli
@@ -7,39 +7,69 @@ import screen_io { ScreenIo }
 import terminal
 import extra/term_ui as ui
 import ./app { App }
+import ./saving
 import ./shop { Shop }
 import ./view
 
 // An idle workshop whose machines make each other's replacement parts.
-data Options is cli.Cli {}
+data Options {
+  folder: cli.File?,  // keep the shop here, and carry on from it next time
+}
+
+Options is cli.Cli { folder as "FOLDER" }
 
 // How long the program has to finish after a signal such as SIGTERM.
 const time_to_stop = 5s
+const save_interval = 30s
 
-// Takes over the terminal, runs the view until it ends, and then puts the terminal back.
-fn run_on_screen(edit app: App) -> ui.Ending {
+fn new_game() -> App { App { shop: Shop(Random.below(1 << 32)), dialog: :help } }
+
+// The game goes on after a failure, and the next save tries again.
+fn autosave(edit state: App, folder: Path) {
+  if not ui.every("save", save_interval) { return }
+  state.save_failure = none
+  saving.save(folder, state.shop) catch e { state.save_failure = "{e}" }
+}
+
+// Takes over the terminal, runs the view until it ends, and returns the exit code.
+fn play(edit state: App, folder: Path?) -> u8 {
   (ending, received) = terminal.full_screen(time_to_stop, screen => with ScreenIo = screen.io() {
     // `ui.run` would copy the whole ledger at every event.
     options = ui.Options { uses_mouse: false, uses_alt: false }
     ui.run_without_undo(options, (edit provider) => with ui.View = edit provider {
-      view.show(edit app)
+      if folder is some(path) { autosave(edit state, path) }
+      view.show(edit state)
     })
-  })
-
-  // If a signal stopped the program, it exits by that signal once main has returned.
-  if received is some(signal) { Signals.exit_with_signal(signal) }
-  ending
-}
-
-fn main() -> u8 {
-  _ = cli.read<Options>("workshop") catch e { return cli.report(e) }
-  var app = App { shop: Shop(Random.below(1 << 32)), dialog: :help }
-  ending = run_on_screen(edit app) catch e {
+  }) catch e {
     return io.report(1, "workshop: can't use the terminal: {e}")
   }
 
+  // If a signal stopped the program, it exits by that signal once main has returned.
+  if received is some(signal) { Signals.exit_with_signal(signal) }
   match ending {
     :quit => 0
     :interrupted => 130  // as a shell reports Ctrl-C
   }
+}
+
+fn play_saved(folder: Path) -> u8 {
+  _lock = saving.lock(folder)
+  var state = if saving.load(folder) is some(saved) { App { shop: saved } } else { new_game() }
+  state.is_saved = true
+  code = play(edit state, folder)
+  saving.save(folder, state.shop) catch e {
+    return io.report(1, "workshop: can't save the shop: {e}")
+  }
+
+  code
+}
+
+fn main() -> u8 {
+  options = cli.read<Options>("workshop") catch e { return cli.report(e) }
+  if options.folder is some(folder) {
+    return play_saved(folder.path()) catch e { io.report(1, "workshop: can't open the shop: {e}") }
+  }
+
+  var state = new_game()
+  play(edit state, none)
 }

@@ -1,6 +1,7 @@
 // The whole workshop, which runs an hour at a time on its standing orders. It uses no ports, so a
 // seed and the player's choices decide everything.
 import arrays
+import bytes { Bytes }
 import random
 import ./books { Books }
 import ./goods { Good }
@@ -46,6 +47,8 @@ pub type Shop {
   rng: random.Rng,
 }
   claim every method { ledger.keeps_records(old @ledger.parts, @ledger.parts) }
+
+pub Shop is Bytes { is_saved = true }
 
 table starting_error(tool: Tool, slot: Slot) -> Microns {
   :lathe   | :screw   => 170

@@ -1,4 +1,5 @@
 // The replacement parts that are on their way, and the bench where they're finished by hand.
+import bytes { Bytes }
 import ./ledger { Ledger }
 import ./machine { Place }
 import ./parts { Microns, Serial, Slot, Tool }
@@ -16,6 +17,8 @@ pub data Bench { hands: Size, finest: Microns, passes: [Size; 3] }
 
 // A spare goes to the back as it enters each stage, so whichever has waited longest is first.
 pub type Spares { pub readonly queue: List<Spare> = [] }
+
+pub Spares is Bytes
 
 pub fn Spares.new() -> Spares { Spares {} }
 

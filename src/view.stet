@@ -13,6 +13,7 @@ pub fn show(edit state: App) {
   if state.is_running() and ui.every("hour", state.speed.beat()) { state.run_hour() }
 
   header(state)
+  if state.save_failure is some(reason) { ui.label(" Not saved: {reason}", style: widgets.bad) }
   ui.with_size((_, rows) => match state.page {
     :floor => floor.show(edit state, rows)
     :goods => catalog.show(edit state)
@@ -28,7 +29,7 @@ pub fn show(edit state: App) {
 
   if ui.is_pressed(:char(' ')) { state.is_paused = not state.is_paused }
   if ui.is_pressed(:char('f')) { state.speed = state.speed.next() }
-  if ui.is_pressed(:char('q')) { ui.quit() }
+  if ui.is_pressed(:char('q')) { dialogs.request_quit(edit state) }
   if ui.is_pressed(:char('?')) { state.dialog = :help }
   dialogs.show(edit state)
 }

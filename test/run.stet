@@ -25,7 +25,6 @@ fn main() {
     input_permit: exec.any_input(),
   }
 
-  // To pass arguments, write "{program} ARG" in place of `program`.
   :started(child) = exec.start(program, options) else panic("it didn't start")
   terminal = Exec.stream(child, :input) else panic("it has no terminal")
   var screen = tui.Pane.new(80, 24, 0)
@@ -34,7 +33,7 @@ fn main() {
   wait_for(terminal, edit screen, "Read 400")
   terminal.add(" ".bytes)
   wait_for(terminal, edit screen, "paused")
-  terminal.add("q".bytes)
+  terminal.add("qy".bytes)
 
   // Read to the end, since it can't end while the terminal's buffer is full.
   while tasks.limit_waits(10s, () => terminal.next()) is not none {}
