@@ -10,8 +10,8 @@ const help = """
     Both wear as it works, and all that it makes has that error.
   • Its new parts are cut on the other machines, so each starts out about
     twice as bad as its parents. Left alone, the shop drifts out of true.
-  • A pass of hand finishing takes a fifth off. Three passes break even,
-    and more beat the parents, but the bench is slow and they all share it.
+  • A pass of hand finishing takes a fifth off. Four or more can beat the
+    parents, but the bench is slow, and all three machines share it.
   • A job goes only to a machine whose last inspection says it can meet
     the tolerance. If that's out of date, you get scrap.
 

@@ -6,6 +6,7 @@ import ./upgrades { Upgrade }
 
 // Three passes only undo the doubling that comes of having two parents, and a fourth barely keeps
 // ahead of wear.
+const passes_to_improve = 4
 pub const advised_passes = 5
 
 const advised_interval = 24
@@ -20,9 +21,7 @@ pub type Advice =
 
 // The most pressing thing to do.
 pub fn advice(workshop: Shop) -> Advice? {
-  for tool in Tool.all {
-    if workshop.station(tool).orders.passes < advised_passes { return :finish_more(tool) }
-  }
+  if with_fewer_passes(workshop, passes_to_improve) is some(tool) { return :finish_more(tool) }
 
   for place in workshop.spares.wanted() {
     if is_all_inspected(workshop) and workshop.maker_for(place) is none {
@@ -34,7 +33,15 @@ pub fn advice(workshop: Shop) -> Advice? {
     if upkeep_advice(workshop, tool) is some(found) { return found }
   }
 
-  :buy(try Upgrade.all.first_where(upgrade => workshop.can_buy(upgrade)))
+  for upgrade in Upgrade.all {
+    if workshop.can_buy(upgrade) { return :buy(upgrade) }
+  }
+
+  :finish_more(try with_fewer_passes(workshop, advised_passes))
+}
+
+fn with_fewer_passes(workshop: Shop, passes: Size) -> Tool? {
+  Tool.all.first_where(tool => workshop.station(tool).orders.passes < passes)
 }
 
 fn is_all_inspected(workshop: Shop) -> Bool {

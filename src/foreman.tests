@@ -42,3 +42,14 @@ test "it also brings back a shop that was left on any orders" (
   for _ in 0..24 * 60 { workshop.run_hour() }
   expect advice_makes_a_clock(edit workshop, 500)
 }
+
+test "a player who settles for four passes still hears what's more pressing" {
+  var workshop = Shop(1)
+  for tool in Tool.all { workshop.turn(tool, :passes, :up) }
+  expect advice(workshop) == :finish_more(:lathe)
+
+  for _ in 0..3 { workshop.turn(:drill, :tolerance, :down) }
+  workshop.request_rebuild(:drill)
+  for _ in 0..5 { workshop.run_hour() }
+  expect advice(workshop) == :loosen_tolerance(:drill)
+}

@@ -92,7 +92,7 @@ test "the ledger opens at the newest part, and leads to its parents and back" {
 test "the floor shows the goal, the foreman's advice and the news" {
   var player = Player()
   screen = player.watch(4s)
-  for text in ["Next: a cart axle", "Give the lathe's 5 hand passes", "our first rough hinge"] {
+  for text in ["Next: a cart axle", "Errors are inherited", "our first rough hinge"] {
     expect screen.contains(text)
   }
 

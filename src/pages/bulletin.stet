@@ -41,7 +41,7 @@ fn goal(workshop: Shop) -> Text {
 fn words(advice: Advice) -> Text {
   match advice {
     :finish_more(tool) =>
-      "Parts inherit their errors. Give the {tool.name}'s {foreman.advised_passes} hand passes."
+      "Errors are inherited. Raise the {tool.name}'s \"Hand passes\" to {foreman.advised_passes}."
     :loosen_tolerance(tool) => "Nothing can cut the {tool.name}'s parts. Raise its \"Cut within\"."
     :rebuild(tool) => "The {tool.name} can't even make hinges. Select it and press r."
     :inspect_sooner(tool) => "The {tool.name} is making scrap. Inspect it more often."
