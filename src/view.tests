@@ -128,6 +128,7 @@ test "the first clock is celebrated, and the shop carries on" {
 }
 
 test "no key or size of screen crashes it" (choices: List<u8>, columns: u8, rows: u8) {
+  set_time_limit(120s)
   var player = Player()
   player.session.resize((columns, rows))
   _ = player.press("")

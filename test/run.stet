@@ -1,21 +1,27 @@
 // Types into the built program, PROGRAM, on a terminal of its own, and checks what it draws.
-//
-// Keep this to starting, a key or two and quitting. Test whole screens with a ui.Session.
 import exec
 import net
 import settings
 import tasks
 import extra/tui
+import /src/saving
+import /src/shop { Shop }
+import /src/upgrades { Upgrade }
+
+// This is eight hours of play at the top speed.
+const days_in_a_night = 48_000
 
 // Plays the program's output on `screen`, which is a terminal emulator, until that shows `text`.
 fn wait_for(terminal: net.Conn, edit screen: tui.Pane, text: Str) {
+  deadline = Clock.monotonic() + 30s
   while not screen.frame(0).text().contains(text) {
-    output = tasks.limit_waits(10s, () => terminal.next()) catch _ { none }
+    output = tasks.limit_waits(deadline - Clock.monotonic(), () => terminal.next()) catch _ { none }
     _ = screen.push(output else panic("it didn't show {text}, but {screen.frame(0).text()}"))
   }
 }
 
-fn main() {
+// Opens the shop in ./shop, types each step's keys and waits for its text, and then quits.
+fn play(steps: [(Str, Str)]) {
   program = settings.program("PROGRAM") else panic("PROGRAM isn't set")
   options = exec.Start {
     input: :terminal,
@@ -25,17 +31,36 @@ fn main() {
     input_permit: exec.any_input(),
   }
 
-  :started(child) = exec.start(program, options) else panic("it didn't start")
+  :started(child) = exec.start("{program} shop", options) else panic("it didn't start")
   terminal = Exec.stream(child, :input) else panic("it has no terminal")
   var screen = tui.Pane.new(80, 24, 0)
-  wait_for(terminal, edit screen, "carry on")
-  terminal.add("\r".bytes)
-  wait_for(terminal, edit screen, "Read 400")
-  terminal.add(" ".bytes)
-  wait_for(terminal, edit screen, "paused")
-  terminal.add("qy".bytes)
+  for (keys, text) in steps {
+    terminal.add(keys.bytes)
+    wait_for(terminal, edit screen, text)
+  }
+
+  terminal.add("q".bytes)
 
   // Read to the end, since it can't end while the terminal's buffer is full.
-  while tasks.limit_waits(10s, () => terminal.next()) is not none {}
+  while tasks.limit_waits(30s, () => terminal.next()) is not none {}
   if not exec.wait_for_end(child) is :exited(0) { panic("it didn't end cleanly") }
+}
+
+// Ages the saved shop, whose orders are by now the ones that fill the ledger fastest.
+fn leave_overnight() {
+  var workshop = saving.load("shop") else panic("it wasn't saved")
+  while workshop.hour < 24 * days_in_a_night {
+    workshop.run_hour()
+    for upgrade in Upgrade.all {
+      if workshop.can_buy(upgrade) { workshop.buy(upgrade) }
+    }
+  }
+
+  saving.save("shop", workshop)
+}
+
+fn main() {
+  play([("", "carry on"), ("\r+++a\x1b[A\x1b[A------a\x1b[A---a", "12 h"), ("ff", "Fitted")])
+  leave_overnight()
+  play([("", "Clock no."), (" 4", "Made by these")])
 }

@@ -32,7 +32,8 @@ fn goal(workshop: Shop) -> Text {
 
   clocks = workshop.books.clocks()
   progress = Good.all.filter(good => good.is_clock_part()).map(good => {
-    "{workshop.books.tally(good).sold - clocks * pieces_per_clock}/{pieces_per_clock} {good.name}s"
+    on_hand = workshop.books.tally(good).sold - clocks * pieces_per_clock
+    "{min(on_hand, pieces_per_clock)}/{pieces_per_clock} {good.name}s"
   })
 
   "Clock no. {clocks + 1}: {progress.join(", ")}, each within {Good.arbor.tolerance} µm."
