@@ -78,6 +78,13 @@ pub fn Machine.may_take(self, job: Job) -> Bool {
   is_suited and @reading() is some(error) and error <= job.tolerance()
 }
 
+// No machine is ever too far gone to cut a part for another, so there's a way back from any drift.
+pub proof fn can_always_cut_a_part(maker: Machine, place: Place) {
+  claim if maker.inspection is not none and place.tool != maker.tool {
+    maker.may_take(:replacement(place, parts.max_error))
+  }
+}
+
 pub fn Machine.start(edit self, job: Job) {
   require @activity is :idle
   proved require @may_take(job)
