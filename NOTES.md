@@ -12,3 +12,16 @@
 5. A machine never gets truer unless it's given a new part.
 6. I'm paid for every piece that's within tolerance, and never for scrap.
 7. However far my shop has drifted, I can bring it back.
+
+## Other rules
+- A free machine fits a finished part first, then has any inspection that's due, then cuts a replacement, and only then makes goods. Nothing interrupts a job, and a job keeps the tolerance that it started with.
+- Fitting a part voids the last inspection, so the machine is inspected before its next job.
+- A replacement waits for whichever other machine has the better reading. Ties go to the lathe, and then the drill.
+- Replacements cost only time. A finished one is always fitted, even if it's worse than the old one or unseen wear put it over its tolerance.
+- Each place has at most one replacement on its way. The bench takes parts in the order that they were cut, and a change to the hand passes applies to those already there.
+- A part's nth pass takes 2n hours. Finishing stops early at the abrasive's limit.
+- A machine wears only while it cuts, and faster the looser it is. Now and then a part takes a knock of 5 to 25 µm, which oil doesn't soften.
+- A piece has the error that its machine has as the job ends. An error equal to the tolerance passes.
+- Errors run from 1 to 2,000 µm, where a machine is as loose as it can get.
+- Clock parts beyond the twelve that a clock needs count toward later clocks. The game has no end.
+- A damaged save is refused and left alone, and so is a shop that another run has open. If an autosave fails, the screen says so and the game goes on.
