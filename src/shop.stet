@@ -1,6 +1,5 @@
 // The whole workshop, which runs an hour at a time on its standing orders. It uses no ports, so a
 // seed and the player's choices decide everything.
-import arrays
 import bytes { Bytes }
 import random
 import ./books { Books }
@@ -134,7 +133,7 @@ pub fn Shop.bench(self) -> Bench {
   Bench {
     hands: upgrades.hand_count(@levels.hands),
     finest: upgrades.finest_error(@levels.abrasive),
-    passes: arrays.map(@stations, station => station.orders.passes),
+    passes: @stations.map(station => station.orders.passes),
   }
 }
 

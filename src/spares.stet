@@ -13,7 +13,7 @@ pub type Stage = wanted | cutting | finishing(serial: Serial, hours_done: Size) 
 pub data Spare { place: Place, stage: Stage }
 
 // What the bench has to work with. `passes` has each machine's standing order.
-pub data Bench { hands: Size, finest: Microns, passes: [Size; 3] }
+pub data Bench { hands: Size, finest: Microns, passes: List<Size> }
 
 // A spare goes to the back as it enters each stage, so whichever has waited longest is first.
 pub type Spares { pub readonly queue: List<Spare> = [] }
