@@ -43,7 +43,9 @@ pub spec fn keeps_records(before: [Part], after: [Part]) -> Bool {
 pub proof fn only_hands_improve(ledger: Ledger) {
   claim every part in ledger.parts {
     if part.passes == 0 and part.origin is :cut(maker) {
-      part.error >= maker.setup.screw.error and part.error >= maker.setup.bearing.error
+      part.error == maker.setup.error()
+        and part.error >= maker.setup.screw.error
+        and part.error >= maker.setup.bearing.error
     }
   }
 }

@@ -45,8 +45,15 @@ pub type Machine {
   pub readonly hours_done: Size = 0,
 }
   // It only has a job that its last inspection says it can do.
-  claim if @activity is :cutting(job) {
-    @inspection is some(last) and last.found.error() <= job.tolerance()
+  claim if @activity is :cutting(:for_sale(good)) {
+    @inspection is some(last) and last.found.error() <= good.tolerance
+  }
+  claim if @activity is :cutting(:replacement(_, tolerance)) {
+    @inspection is some(last) and last.found.error() <= tolerance
+  }
+  // An inspection tells the truth.
+  claim every method {
+    if @inspection != old @inspection and @inspection is some(last) { last.found == @setup }
   }
   // That inspection was of the parts that it has now.
   claim if @inspection is some(last) { is_worn_from(last.found, @setup) }
@@ -124,7 +131,6 @@ pub fn Machine.work(edit self, hour: Size) -> Outcome {
   // What it makes has the errors of its real parts, whatever the inspection said.
   claim if result is :made(job, setup) { setup == old @setup and old @activity == :cutting(job) }
 
-  // An inspection tells the truth.
   claim @inspection == old @inspection or @inspection == Inspection { hour, found: @setup }
 
   if @hours_done + 1 < @activity.hours() {
