@@ -61,6 +61,8 @@ pub type Machine {
   claim if @activity is :cutting(:replacement(place, _)) { place.tool != @tool }
   // Only a new part can make it truer.
   claim every method except [fit] { is_worn_from(old @setup, @setup) }
+  // Nothing else but wear changes its parts at all.
+  claim every method except [fit, wear_by] { @setup == old @setup }
 
 spec fn is_worn_from(before: Setup, after: Setup) -> Bool {
   after.screw.serial == before.screw.serial
@@ -107,6 +109,14 @@ pub fn Machine.inspect(edit self) {
 
 pub fn Machine.fit(edit self, slot: Slot, part: Installed) {
   require @activity is :idle
+
+  // The other part stays as worn as it was.
+  claim @setup == match slot {
+    :screw => Setup { screw: part, bearing: old @setup.bearing }
+    :bearing => Setup { screw: old @setup.screw, bearing: part }
+  }
+
+  claim @inspection is none
 
   @inspection = none
   @activity = :fitting(slot)

@@ -42,3 +42,16 @@ test "a new part voids the last inspection" {
   _ = lathe.finish()
   expect lathe.reading() is none and not lathe.may_take(:for_sale(:hinge))
 }
+
+test "a new part leaves the other one as worn as it was" {
+  (slot, other) = each((Slot.screw, Slot.bearing), (Slot.bearing, Slot.screw))
+  var lathe = Machine(:lathe, Setup { screw: Installed(0, 50), bearing: Installed(1, 50) })
+  for worn in Slot.all { lathe.wear_by(worn, 30) }
+  lathe.fit(slot, Installed(2, 5))
+  _ = lathe.finish()
+  lathe.inspect()
+  expect lathe.finish() is :inspected(found)
+    and found.part(slot) == Installed(2, 5)
+    and found.part(other).wear() == 30
+  expect lathe.reading() == 85
+}
