@@ -75,6 +75,14 @@ pub Machine is Bytes
 
 pub fn Machine.new(tool: Tool, setup: Setup) -> Machine { Machine { tool, setup } }
 
+// Only a claim can see these without an inspection.
+pub spec fn Machine.real_parts(self) -> Setup { @setup }
+
+// The job that's over after one more hour, if there is one.
+pub spec fn Machine.ending_job(self) -> Job? {
+  if @activity is :cutting(job) and @hours_done + 1 >= @activity.hours() { job } else { none }
+}
+
 // The error that the last inspection found.
 pub fn Machine.reading(self) -> Microns? { (try @inspection).found.error() }
 
@@ -140,6 +148,7 @@ table base_strain(tool: Tool, slot: Slot) -> Size {
 pub fn Machine.work(edit self, hour: Size) -> Outcome {
   // What it makes has the errors of its real parts, whatever the inspection said.
   claim if result is :made(job, setup) { setup == old @setup and old @activity == :cutting(job) }
+  claim (result is :made(_, _)) == (old @ending_job() is not none)
 
   claim @inspection == old @inspection or @inspection == Inspection { hour, found: @setup }
 

@@ -1,5 +1,7 @@
 // The whole workshop, which runs an hour at a time on its standing orders. It uses no ports, so a
 // seed and the player's choices decide everything.
+part rules
+
 import bytes { Bytes }
 import random
 import ./books { Books }
@@ -46,6 +48,8 @@ pub type Shop {
   rng: random.Rng,
 }
   claim every method { ledger.keeps_records(old @ledger.parts, @ledger.parts) }
+  // Money only comes from work, and only goes on supplies.
+  claim every pub method except [run_hour, buy] { identical(@books, old @books) }
 
 pub Shop is Bytes { is_saved = true }
 
@@ -110,6 +114,9 @@ pub fn Shop.can_buy(self, upgrade: Upgrade) -> Bool {
 pub fn Shop.buy(edit self, upgrade: Upgrade) {
   require @can_buy(upgrade)
 
+  claim @levels.level(upgrade) == old @levels.level(upgrade) + 1
+  claim @books.money == old @books.money - upgrades.offer(upgrade, @levels.level(upgrade)).price
+
   level = @levels.level(upgrade) + 1
   @books.pay(upgrades.offer(upgrade, level).price)
   @levels.level(upgrade) = level
@@ -117,12 +124,13 @@ pub fn Shop.buy(edit self, upgrade: Upgrade) {
 }
 
 pub fn Shop.run_hour(edit self) {
-  @hour += 1
-  for tool in Tool.all {
-    @wear(tool)
-    @work(tool)
-  }
+  // Every piece that's within tolerance is paid for, and no scrap is. `worked` is the shop as its
+  // jobs end, since a machine may then be given a new part in the same hour.
+  claim last Shop.run_machines(worked) returned _
+    and @books.money == old @books.money + Tool.all.sum(tool => owed(old self, worked, tool))
 
+  @hour += 1
+  @run_machines()
   @spares.work(edit @ledger, @bench())
   for tool in Tool.all {
     if @station(tool).machine.activity is :idle { @assign(tool) }
@@ -137,7 +145,23 @@ pub fn Shop.bench(self) -> Bench {
   }
 }
 
+fn Shop.run_machines(edit self) {
+  claim @books.money == old @books.money + Tool.all.sum(tool => owed(old self, self, tool))
+
+  for done, tool in Tool.all {
+    invariant @books.money
+      == old @books.money + Tool.all[..done].sum(each => owed(old self, self, each))
+    invariant every i in done..3 { identical(@stations[i], (old @stations)[i]) }
+
+    @wear(tool)
+    @work(tool)
+  }
+}
+
 fn Shop.wear(edit self, tool: Tool) {
+  claim leaves_others(old self, self, tool)
+  claim @station(tool).machine.ending_job() == old @station(tool).machine.ending_job()
+
   if @station(tool).machine.activity is not :cutting(_) { return }
 
   for slot in Slot.all {
@@ -152,6 +176,9 @@ fn Shop.wear(edit self, tool: Tool) {
 }
 
 fn Shop.work(edit self, tool: Tool) {
+  claim @books.money == old @books.money + owed(old self, self, tool)
+  claim leaves_others(old self, self, tool)
+
   match @stations[Int(tool)].machine.work(@hour) {
     :nothing => {}
     :inspected(found) => @review_inspection(tool, found)

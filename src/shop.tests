@@ -164,3 +164,20 @@ test "rare inspections make far more scrap" {
   seed = each(0..5)
   expect well_run(seed, 240).scrap() > 2 * well_run(seed, 24).scrap()
 }
+
+// Starts the lathe on a job at a reading of 400, and ends that job with this much unseen wear.
+fn Shop.cut_on_worn_lathe(edit self, job: Job, wear: Microns) {
+  @stations[0].machine.inspect()
+  while @station(:lathe).machine.activity is not :idle { @work(:lathe) }
+  @stations[0].machine.start(job)
+  @stations[0].machine.wear_by(:bearing, wear)
+  while @station(:lathe).machine.activity is not :idle { @work(:lathe) }
+}
+
+test "a piece is paid for at its tolerance, and is scrap a micron past it" {
+  var good = Shop(1), bad = Shop(1)
+  good.cut_on_worn_lathe(:for_sale(:hinge), 100)
+  expect good.books.money == 2 and good.news.last()?.event == :first_sale(:hinge)
+  bad.cut_on_worn_lathe(:for_sale(:hinge), 101)
+  expect bad.books.money == 0 and bad.news.last()?.event == :scrapped(:lathe, :hinge, 501)
+}
