@@ -12,6 +12,10 @@ pub type Origin = came_with_shop(Microns) | cut(Maker)
 
 // A part's error before any hand finishing.
 pub fn Origin.error(self) -> Microns {
+  claim if self is :cut(maker) {
+    result == min(maker.setup.screw.error + maker.setup.bearing.error, 2000)
+  }
+
   match self {
     :came_with_shop(error) => error
     :cut(maker) => maker.setup.error()
@@ -35,7 +39,9 @@ pub type Ledger { pub readonly parts: List<Part> = [] }
 // No part is lost, and none changes what it is or where it came from.
 pub spec fn keeps_records(before: [Part], after: [Part]) -> Bool {
   before.size <= after.size and every i in 0..before.size {
-    after[i].origin == before[i].origin and after[i].kind == before[i].kind
+    after[i].origin == before[i].origin
+      and after[i].kind == before[i].kind
+      and after[i].generation == before[i].generation
   }
 }
 
@@ -58,6 +64,7 @@ pub fn Ledger.record(edit self, kind: Kind, origin: Origin) -> Serial {
   claim result == old @parts.size and @parts.size == result + 1
   claim @parts[result].kind == kind and @parts[result].origin == origin
   claim @parts[result].passes == 0
+  claim @parts[..result] == old @parts
 
   generation = match origin {
     :came_with_shop(_) => 0
@@ -78,6 +85,7 @@ pub fn Ledger.finish_by_hand(edit self, serial: Serial, finest: Microns) {
   require serial < @parts.size
 
   claim every i in 0..(old @parts).size { @parts[i].error <= (old @parts)[i].error }
+  claim every i in 0..(old @parts).size { i == serial or @parts[i] == (old @parts)[i] }
   claim if old @parts[serial].error > finest { @parts[serial].error < old @parts[serial].error }
 
   edit part = @parts[serial]

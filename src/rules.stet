@@ -14,3 +14,38 @@ spec fn leaves_others(before: Shop, after: Shop, tool: Tool) -> Bool {
     other == tool or identical(after.station(other), before.station(other))
   }
 }
+
+// What kind of part the job that ends on this machine has made, if it's one that gets a record.
+spec fn part_made(before: Shop, tool: Tool) -> Kind? {
+  match before.station(tool).machine.ending_job() {
+    some(:replacement(place, _)) => :machine_part(place.slot)
+    some(:for_sale(good)) if good is :arbor | :wheel | :pinion => :clock_part(good)
+    else => none
+  }
+}
+
+// How many parts the first few machines have made.
+spec fn parts_made(before: Shop, machines: Int) -> Int {
+  Tool.all.count(tool => Int(tool) < machines and part_made(before, tool) is not none)
+}
+
+// If this machine has made a part, that record names the machine, the hour and its real parts.
+spec fn is_recorded(records: [Part], serial: Int, before: Shop, after: Shop, tool: Tool) -> Bool {
+  kind = part_made(before, tool) else return true
+  0 <= serial < records.size
+    and records[serial].kind == kind
+    and records[serial].origin is :cut(maker)
+    and maker.tool == tool
+    and maker.hour == after.hour
+    and maker.setup == after.station(tool).machine.real_parts()
+}
+
+// The ledger has gained a true record of each part that the first few machines made, and no other.
+spec fn gains_records(records: [Part], before: Shop, after: Shop, machines: Int) -> Bool {
+  known = before.ledger.parts.size
+  records.size == known + parts_made(before, machines) and every tool: Tool {
+    if Int(tool) < machines {
+      is_recorded(records, known + parts_made(before, Int(tool)), before, after, tool)
+    }
+  }
+}

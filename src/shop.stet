@@ -6,7 +6,7 @@ import bytes { Bytes }
 import random
 import ./books { Books }
 import ./goods { Good }
-import ./ledger { Ledger, Maker }
+import ./ledger { Kind, Ledger, Maker, Part }
 import ./machine { Job, Machine, Place }
 import ./orders { Dial, Direction, Orders }
 import ./parts { Installed, Microns, Serial, Setup, Slot, Tool }
@@ -48,6 +48,8 @@ pub type Shop {
   rng: random.Rng,
 }
   claim every method { ledger.keeps_records(old @ledger.parts, @ledger.parts) }
+  // Parts are only made and finished as the shop runs.
+  claim every pub method except [run_hour] { identical(@ledger, old @ledger) }
   // Money only comes from work, and only goes on supplies.
   claim every pub method except [run_hour, buy] { identical(@books, old @books) }
 
@@ -129,6 +131,11 @@ pub fn Shop.run_hour(edit self) {
   claim last Shop.run_machines(worked) returned _
     and @books.money == old @books.money + Tool.all.sum(tool => owed(old self, worked, tool))
 
+  // Every part that's made gets one record, which is true.
+  claim last Shop.run_machines(worked) returned _
+    and worked.hour == @hour
+    and gains_records(@ledger.parts, old self, worked, 3)
+
   @hour += 1
   @run_machines()
   @spares.work(edit @ledger, @bench())
@@ -147,10 +154,12 @@ pub fn Shop.bench(self) -> Bench {
 
 fn Shop.run_machines(edit self) {
   claim @books.money == old @books.money + Tool.all.sum(tool => owed(old self, self, tool))
+  claim gains_records(@ledger.parts, old self, self, 3)
 
   for done, tool in Tool.all {
     invariant @books.money
       == old @books.money + Tool.all[..done].sum(each => owed(old self, self, each))
+    invariant gains_records(@ledger.parts, old self, self, done)
     invariant every i in done..3 { identical(@stations[i], (old @stations)[i]) }
 
     @wear(tool)
@@ -177,6 +186,9 @@ fn Shop.wear(edit self, tool: Tool) {
 
 fn Shop.work(edit self, tool: Tool) {
   claim @books.money == old @books.money + owed(old self, self, tool)
+  claim @ledger.parts.size
+    == old @ledger.parts.size + if part_made(old self, tool) is none { 0 } else { 1 }
+  claim is_recorded(@ledger.parts, old @ledger.parts.size, old self, self, tool)
   claim leaves_others(old self, self, tool)
 
   match @stations[Int(tool)].machine.work(@hour) {

@@ -181,3 +181,13 @@ test "a piece is paid for at its tolerance, and is scrap a micron past it" {
   bad.cut_on_worn_lathe(:for_sale(:hinge), 101)
   expect bad.books.money == 0 and bad.news.last()?.event == :scrapped(:lathe, :hinge, 501)
 }
+
+test "a replacement inherits wear that no inspection has seen, and its record shows that" {
+  var shop = Shop(1)
+  place = Place { tool: :drill, slot: :screw }
+  shop.spares.move_to(place, :cutting)
+  shop.cut_on_worn_lathe(:replacement(place, 400), 17)
+  setup = Setup { screw: Installed(0, 170), bearing: Installed { ..Installed(1, 230), error: 247 } }
+  expect shop.ledger.parts[6].origin == :cut(Maker { tool: :lathe, setup, hour: 0 })
+  expect shop.ledger.parts[6].error == 417 and shop.station(:lathe).machine.reading() == 400
+}
