@@ -49,3 +49,37 @@ spec fn gains_records(records: [Part], before: Shop, after: Shop, machines: Int)
     }
   }
 }
+
+// A replacement that has just been started is within the "Cut within" of the machine that it's for,
+// going by its maker's last inspection.
+spec fn starts_within_orders(shop: Shop, tool: Tool) -> Bool {
+  maker = shop.station(tool).machine
+  :cutting(:replacement(place, tolerance)) = maker.activity else return true
+  if maker.hours_done == 0 {
+    tolerance == shop.station(place.tool).orders.tolerance
+      and maker.inspection is some(last)
+      and last.found.error() <= tolerance
+  }
+}
+
+// Nothing interrupts a machine, or changes its job.
+spec fn carries_on(before: Machine, after: Machine) -> Bool {
+  if before.hours_done + 1 < before.activity.hours() {
+    after.activity == before.activity and after.hours_done == before.hours_done + 1
+  } else {
+    after.hours_done == 0
+  }
+}
+
+spec fn keeps_orders(before: Shop, after: Shop) -> Bool {
+  every tool: Tool {
+    identical(after.station(tool).orders, before.station(tool).orders)
+  }
+}
+
+// An hour's work ends a job, but doesn't start the next.
+spec fn has_worked(before: Station, after: Station) -> Bool {
+  carries_on(before.machine, after.machine)
+    and (after.machine.activity is :idle) == (after.machine.hours_done == 0)
+    and identical(after.orders, before.orders)
+}

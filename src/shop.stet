@@ -48,6 +48,10 @@ pub type Shop {
   rng: random.Rng,
 }
   claim every method { ledger.keeps_records(old @ledger.parts, @ledger.parts) }
+  // The player only gives orders, and never touches a machine.
+  claim every pub method except [run_hour] {
+    every i in 0..3 { identical(@stations[i].machine, (old @stations)[i].machine) }
+  }
   // Parts are only made and finished as the shop runs.
   claim every pub method except [run_hour] { identical(@ledger, old @ledger) }
   // Money only comes from work, and only goes on supplies.
@@ -135,11 +139,24 @@ pub fn Shop.run_hour(edit self) {
   claim last Shop.run_machines(worked) returned _
     and worked.hour == @hour
     and gains_records(@ledger.parts, old self, worked, 3)
+  claim every tool: Tool { starts_within_orders(self, tool) }
+  claim every tool: Tool {
+    carries_on(old @station(tool).machine, @station(tool).machine)
+  }
+
+  claim keeps_orders(old self, self)
 
   @hour += 1
   @run_machines()
   @spares.work(edit @ledger, @bench())
   for tool in Tool.all {
+    invariant every each: Tool { starts_within_orders(self, each) }
+    invariant every each: Tool {
+      carries_on(old @station(each).machine, @station(each).machine)
+    }
+
+    invariant keeps_orders(old self, self)
+
     if @station(tool).machine.activity is :idle { @assign(tool) }
   }
 }
@@ -155,11 +172,13 @@ pub fn Shop.bench(self) -> Bench {
 fn Shop.run_machines(edit self) {
   claim @books.money == old @books.money + Tool.all.sum(tool => owed(old self, self, tool))
   claim gains_records(@ledger.parts, old self, self, 3)
+  claim every tool: Tool { has_worked(old @station(tool), @station(tool)) }
 
   for done, tool in Tool.all {
     invariant @books.money
       == old @books.money + Tool.all[..done].sum(each => owed(old self, self, each))
     invariant gains_records(@ledger.parts, old self, self, done)
+    invariant every i in 0..done { has_worked((old @stations)[i], @stations[i]) }
     invariant every i in done..3 { identical(@stations[i], (old @stations)[i]) }
 
     @wear(tool)
@@ -169,7 +188,9 @@ fn Shop.run_machines(edit self) {
 
 fn Shop.wear(edit self, tool: Tool) {
   claim leaves_others(old self, self, tool)
-  claim @station(tool).machine.ending_job() == old @station(tool).machine.ending_job()
+  claim @station(tool).machine.activity == old @station(tool).machine.activity
+  claim @station(tool).machine.hours_done == old @station(tool).machine.hours_done
+  claim keeps_orders(old self, self)
 
   if @station(tool).machine.activity is not :cutting(_) { return }
 
@@ -189,6 +210,7 @@ fn Shop.work(edit self, tool: Tool) {
   claim @ledger.parts.size
     == old @ledger.parts.size + if part_made(old self, tool) is none { 0 } else { 1 }
   claim is_recorded(@ledger.parts, old @ledger.parts.size, old self, self, tool)
+  claim has_worked(old @station(tool), @station(tool))
   claim leaves_others(old self, self, tool)
 
   match @stations[Int(tool)].machine.work(@hour) {
@@ -225,6 +247,12 @@ fn Shop.deliver(edit self, good: Good, maker: Maker) {
 
 // Finds an idle machine something to do. Upkeep comes before goods.
 fn Shop.assign(edit self, tool: Tool) {
+  require @station(tool).machine.activity is :idle
+
+  claim starts_within_orders(self, tool)
+  claim @station(tool).machine.hours_done == old @station(tool).machine.hours_done
+  claim leaves_others(old self, self, tool) and keeps_orders(old self, self)
+
   part_to_cut = @spares.wanted().first_where(place => @maker_for(place) == tool)
   edit station = @stations[Int(tool)]
   if @spares.take_ready(tool) is some((slot, serial)) {

@@ -191,3 +191,12 @@ test "a replacement inherits wear that no inspection has seen, and its record sh
   expect shop.ledger.parts[6].origin == :cut(Maker { tool: :lathe, setup, hour: 0 })
   expect shop.ledger.parts[6].error == 417 and shop.station(:lathe).machine.reading() == 400
 }
+
+test "a replacement is cut at a reading that equals its Cut within, and not one above it" {
+  (tolerance, maker): (Microns, Tool?) = each((300, some(Tool.grinder)), (299, none))
+  var shop = Shop(1)
+  shop.stations[0].orders.tolerance = tolerance
+  shop.run_for(4)
+  expect shop.station(:grinder).machine.reading() == 300
+  expect shop.maker_for(Place { tool: :lathe, slot: :screw }) == maker
+}
