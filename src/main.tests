@@ -60,6 +60,20 @@ test "however it's stopped, the shop is saved and the terminal is put back" with
   })
 }
 
+const clockmaker_save: [u8] = embed "old_saves/clockmaker.save"
+
+test "it plays on from a save that an earlier build wrote" with scenarios {
+  scenarios.run(main, autostart: false, () => {
+    write_file("shop/workshop.save", clockmaker_save)
+    game = start_command("shop", has_terminal: true)
+    press(game, "", "$31,565")
+    press(game, "", "Clock no. 4: 12/12 arbors, 9/12 wheels, 12/12 pinions")
+    press(game, "4", "#308 screw")
+    press(game, "", "day 110")
+    quit(game)
+  })
+}
+
 test "it says so if there's no terminal" with scenarios {
   scenarios.run(main, autostart: false, () => {
     ended = run_command("")

@@ -1,4 +1,13 @@
 import system { FakeDisk }
+import ./books { Tally }
+import ./goods { Good }
+import ./ledger { Maker, Part }
+import ./machine { Inspection, Place }
+import ./orders { Orders }
+import ./parts { Installed, Setup }
+import ./shop { News }
+import ./spares { Spare }
+import ./upgrades { Levels }
 
 with Fs, Disk, FileInfo, FileControl = FakeDisk.new()
 
@@ -31,4 +40,97 @@ test "a file that's cut short or has a changed byte is refused" {
       expect load("shop") fails Problem.damaged
     }
   }
+}
+
+test "a file with a good checksum is refused if it doesn't hold a shop" {
+  io.make_folders("shop")
+  body = bytes.encode(Shop(1))[..40]
+  io.save("shop/workshop.save", concat([crc.crc32(0, body).be_bytes(), body]))
+  expect load("shop") fails Problem.damaged
+}
+
+// The build at commit 9c79f31 wrote these, and the figures below are the ones that it had. Between
+// them they have every kind of activity, job, spare, part and news. Players have such files, so
+// never write them again. When the format changes, add another.
+const young_save: [u8] = embed "old_saves/young.save"
+const clockmaker_save: [u8] = embed "old_saves/clockmaker.save"
+
+fn opened(contents: [u8]) -> Shop {
+  io.make_folders("shop")
+  io.save("shop/workshop.save", contents)
+  load("shop") else panic("it's missing")
+}
+
+test "an earlier build's young shop opens as it was" {
+  workshop = opened(young_save)
+  [lathe, drill, grinder] = workshop.stations
+  expect workshop.hour == 273 and workshop.books.money == 236
+  expect workshop.books.tally(:hinge) == Tally { sold: 88, scrapped: 0 }
+  expect lathe.machine.activity == :fitting(:bearing) and lathe.machine.hours_done == 1
+  expect lathe.machine.inspection is none and lathe.readings.last_items(3) == [257, 273, 252]
+  expect drill.machine.activity is :inspecting and drill.is_inspection_requested
+  expect drill.orders
+    == Orders { inspection_interval: 36, wear_limit: 20, tolerance: 750, passes: 3 }
+  expect grinder.machine.activity is :idle and grinder.orders.stopped_goods.keys() == [Good.hinge]
+  expect workshop.news.has(News {
+    hour: 248,
+    event: :knock(Place { tool: :drill, slot: :bearing }),
+  })
+
+  expect workshop.news.has(News { hour: 272, event: :scrapped(:lathe, :axle, 263) })
+  expect workshop.ledger.parts.size == 12
+    and workshop.ledger.parts[1].origin == :came_with_shop(230)
+}
+
+test "an earlier build's shop keeps the wear that no inspection had seen" {
+  var drill = copy opened(young_save).station(:drill).machine
+  screw = Installed { serial: 8, error_when_new: 128, error: 142 }
+  bearing = Installed { serial: 9, error_when_new: 128, error: 143 }
+  expect drill.inspection == Inspection { hour: 237, found: Setup { screw, bearing } }
+  for hour in 274..=276 { _ = drill.work(hour) }
+  expect drill.reading() == 153 + 161
+}
+
+test "an earlier build's clockmaker opens as it was" {
+  workshop = opened(clockmaker_save)
+  expect workshop.hour == 2615 and workshop.books.money == 31_565 and workshop.books.clocks() == 3
+  expect workshop.levels == Levels { hands: 1, abrasive: 3, oil: 2 }
+  expect Good.all.map(good => workshop.books.tally(good).sold)
+    == [132, 79, 50, 71, 85, 119, 60, 45, 50]
+  expect workshop.stations.map(station => station.machine.activity) == [
+    :cutting(:replacement(Place { tool: :grinder, slot: :screw }, 500)),
+    :cutting(:for_sale(:wheel)),
+    :cutting(:for_sale(:pinion)),
+  ]
+  expect workshop.spares.queue == [
+    Spare { place: Place { tool: :grinder, slot: :bearing }, stage: :ready(301) },
+    Spare { place: Place { tool: :drill, slot: :bearing }, stage: :wanted },
+    Spare { place: Place { tool: :grinder, slot: :screw }, stage: :cutting },
+    Spare { place: Place { tool: :lathe, slot: :screw }, stage: :finishing(308, 1) },
+  ]
+  expect workshop.news.any(item => item.event == :bought(:abrasive, 3))
+  expect workshop.news.any(item => item.event == :first_sale(:arbor))
+  expect workshop.news.any(item => item.event == :clock(3))
+}
+
+test "an earlier build's ledger is all there" {
+  records = opened(clockmaker_save).ledger.parts
+  expect records.size == 309 and records.sum(part => part.generation) == 7585
+  expect records.sum(part => part.origin.error()) == 12_036
+  expect records.sum(part => part.error) == 6643 and records.sum(part => part.passes) == 565
+
+  screw = Installed { serial: 285, error_when_new: 4, error: 5 }
+  bearing = Installed { serial: 293, error_when_new: 4, error: 7 }
+  maker = Maker { tool: :drill, setup: Setup { screw, bearing }, hour: 2608 }
+  expect records[306]
+    == Part { kind: :clock_part(:wheel), origin: :cut(maker), generation: 40, error: 12 }
+}
+
+test "an earlier build's shop carries on, and can be saved again" {
+  var workshop = opened(if each(true, false) { young_save } else { clockmaker_save })
+  (money, part_count) = (workshop.books.money, workshop.ledger.parts.size)
+  for _ in 0..240 { workshop.run_hour() }
+  expect workshop.books.money > money and workshop.ledger.parts.size > part_count
+  save("shop", workshop)
+  expect load("shop")?.ledger.parts == workshop.ledger.parts
 }
