@@ -67,6 +67,8 @@ pub type Machine {
 spec fn is_worn_from(before: Setup, after: Setup) -> Bool {
   after.screw.serial == before.screw.serial
     and after.bearing.serial == before.bearing.serial
+    and after.screw.error_when_new == before.screw.error_when_new
+    and after.bearing.error_when_new == before.bearing.error_when_new
     and after.screw.error >= before.screw.error
     and after.bearing.error >= before.bearing.error
 }

@@ -83,3 +83,38 @@ spec fn has_worked(before: Station, after: Station) -> Bool {
     and (after.machine.activity is :idle) == (after.machine.hours_done == 0)
     and identical(after.orders, before.orders)
 }
+
+spec fn is_made_for(records: [Part], serial: Serial, tool: Tool, slot: Slot) -> Bool {
+  serial < records.size
+    and records[serial].kind == :machine_part(slot)
+    and if records[serial].origin is :cut(maker) { maker.tool != tool }
+}
+
+// It went in with the error that the ledger has for it, and is no truer now.
+spec fn is_as_recorded(records: [Part], part: Installed, tool: Tool, slot: Slot) -> Bool {
+  is_made_for(records, part.serial, tool, slot)
+    and records[part.serial].error == part.error_when_new
+    and part.error_when_new <= part.error
+}
+
+spec fn has_recorded_parts(machine: Machine, records: [Part]) -> Bool {
+  is_as_recorded(records, machine.real_parts().screw, machine.tool, :screw)
+    and is_as_recorded(records, machine.real_parts().bearing, machine.tool, :bearing)
+}
+
+spec fn real_part(station: Station, slot: Slot) -> Installed {
+  match slot {
+    :screw => station.machine.real_parts().screw
+    :bearing => station.machine.real_parts().bearing
+  }
+}
+
+// It's in no machine, and is younger than the part that it will replace.
+spec fn is_new_for_place(spare: Spare, stations: [Station; 3], records: [Part]) -> Bool {
+  serial = spare.stage.part() else return true
+  place = spare.place
+  is_made_for(records, serial, place.tool, place.slot)
+    and records[serial].origin is :cut(_)
+    and real_part(stations[Int(place.tool)], place.slot).serial < serial
+    and every station in stations { real_part(station, place.slot).serial != serial }
+}

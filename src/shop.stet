@@ -10,7 +10,7 @@ import ./ledger { Kind, Ledger, Maker, Part }
 import ./machine { Job, Machine, Place }
 import ./orders { Dial, Direction, Orders }
 import ./parts { Installed, Microns, Serial, Setup, Slot, Tool }
-import ./spares { Bench, Spares }
+import ./spares { Bench, Spare, Spares }
 import ./upgrades { Level, Levels, Upgrade }
 
 // About once in this many hours of cutting, a part takes a knock.
@@ -47,6 +47,21 @@ pub type Shop {
   pub readonly news: List<News> = [],
   rng: random.Rng,
 }
+  claim every i in 0..3 { Int(@stations[i].machine.tool) == i }
+  // Each machine's parts are the ones in the ledger, and it made neither of them.
+  claim every station in @stations { has_recorded_parts(station.machine, @ledger.parts) }
+  // Each spare is a new part, made for its place by another machine.
+  // allow(slow-guard): There are three machines, and a spare for each of six places at most.
+  claim every spare in @spares.queue { is_new_for_place(spare, @stations, @ledger.parts) }
+  // No part is meant for two places.
+  // allow(slow-guard): There are six spares at most.
+  claim every spare in @spares.queue {
+    every other in @spares.queue {
+      spare.place == other.place
+        or spare.stage.part() is none
+        or spare.stage.part() != other.stage.part()
+    }
+  }
   claim every method { ledger.keeps_records(old @ledger.parts, @ledger.parts) }
   // The player only gives orders, and never touches a machine.
   claim every pub method except [run_hour] {
@@ -148,7 +163,7 @@ pub fn Shop.run_hour(edit self) {
 
   @hour += 1
   @run_machines()
-  @spares.work(edit @ledger, @bench())
+  @run_bench()
   for tool in Tool.all {
     invariant every each: Tool { starts_within_orders(self, each) }
     invariant every each: Tool {
@@ -183,6 +198,20 @@ fn Shop.run_machines(edit self) {
 
     @wear(tool)
     @work(tool)
+  }
+}
+
+fn Shop.run_bench(edit self) {
+  claim @ledger.parts.size == old @ledger.parts.size
+
+  @spares.work(edit @ledger, @bench())
+
+  // A part that's in a machine isn't on the bench, so its record stays as it was.
+  prove every station in @stations {
+    every spare in old @spares.queue {
+      spare.stage.part() != station.machine.real_parts().screw.serial
+        and spare.stage.part() != station.machine.real_parts().bearing.serial
+    }
   }
 }
 
