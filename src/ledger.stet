@@ -36,12 +36,13 @@ pub type Ledger { pub readonly parts: List<Part> = [] }
   }
   claim every method { keeps_records(old @parts, @parts) }
 
-// No part is lost, and none changes what it is or where it came from.
+// No part is lost, none changes what it is or where it came from, and none is made worse.
 pub spec fn keeps_records(before: [Part], after: [Part]) -> Bool {
   before.size <= after.size and every i in 0..before.size {
     after[i].origin == before[i].origin
       and after[i].kind == before[i].kind
       and after[i].generation == before[i].generation
+      and after[i].error <= before[i].error
   }
 }
 

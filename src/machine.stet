@@ -64,7 +64,7 @@ pub type Machine {
   // Nothing else but wear changes its parts at all.
   claim every method except [fit, wear_by] { @setup == old @setup }
 
-spec fn is_worn_from(before: Setup, after: Setup) -> Bool {
+pub spec fn is_worn_from(before: Setup, after: Setup) -> Bool {
   after.screw.serial == before.screw.serial
     and after.bearing.serial == before.bearing.serial
     and after.screw.error_when_new == before.screw.error_when_new

@@ -82,6 +82,13 @@ spec fn has_worked(before: Station, after: Station) -> Bool {
   carries_on(before.machine, after.machine)
     and (after.machine.activity is :idle) == (after.machine.hours_done == 0)
     and identical(after.orders, before.orders)
+    and has_only_worn(before.machine, after.machine)
+}
+
+// It has the same parts, no truer than they were, and they only wear while it cuts.
+spec fn has_only_worn(before: Machine, after: Machine) -> Bool {
+  machine.is_worn_from(before.real_parts(), after.real_parts())
+    and (before.activity is :cutting(_) or after.real_parts() == before.real_parts())
 }
 
 spec fn is_made_for(records: [Part], serial: Serial, tool: Tool, slot: Slot) -> Bool {
@@ -117,4 +124,18 @@ spec fn is_new_for_place(spare: Spare, stations: [Station; 3], records: [Part]) 
     and records[serial].origin is :cut(_)
     and real_part(stations[Int(place.tool)], place.slot).serial < serial
     and every station in stations { real_part(station, place.slot).serial != serial }
+}
+
+// Each of a machine's parts is the one that it had, and no truer, or else a younger one, unworn.
+spec fn only_wears_or_renews(before: Station, after: Station) -> Bool {
+  every slot: Slot {
+    (was, now) = (real_part(before, slot), real_part(after, slot))
+    if now.serial == was.serial {
+      now.error >= was.error
+    } else {
+      now.serial > was.serial
+        and now.error == now.error_when_new
+        and after.machine.activity == :fitting(slot)
+    }
+  }
 }

@@ -161,6 +161,9 @@ pub fn Shop.run_hour(edit self) {
 
   claim keeps_orders(old self, self)
 
+  // A machine only gets truer by being given a new part.
+  claim every tool: Tool { only_wears_or_renews(old @station(tool), @station(tool)) }
+
   @hour += 1
   @run_machines()
   @run_bench()
@@ -171,6 +174,7 @@ pub fn Shop.run_hour(edit self) {
     }
 
     invariant keeps_orders(old self, self)
+    invariant every each: Tool { only_wears_or_renews(old @station(each), @station(each)) }
 
     if @station(tool).machine.activity is :idle { @assign(tool) }
   }
@@ -220,6 +224,7 @@ fn Shop.wear(edit self, tool: Tool) {
   claim @station(tool).machine.activity == old @station(tool).machine.activity
   claim @station(tool).machine.hours_done == old @station(tool).machine.hours_done
   claim keeps_orders(old self, self)
+  claim has_only_worn(old @station(tool).machine, @station(tool).machine)
 
   if @station(tool).machine.activity is not :cutting(_) { return }
 
@@ -279,6 +284,7 @@ fn Shop.assign(edit self, tool: Tool) {
   require @station(tool).machine.activity is :idle
 
   claim starts_within_orders(self, tool)
+  claim only_wears_or_renews(old @station(tool), @station(tool))
   claim @station(tool).machine.hours_done == old @station(tool).machine.hours_done
   claim leaves_others(old self, self, tool) and keeps_orders(old self, self)
 
