@@ -200,3 +200,70 @@ test "a replacement is cut at a reading that equals its Cut within, and not one 
   expect shop.station(:grinder).machine.reading() == 300
   expect shop.maker_for(Place { tool: :lathe, slot: :screw }) == maker
 }
+
+test "an inspection orders a part at the wear limit, and not a micron short of it" {
+  (worn, other) = each((Slot.screw, Slot.bearing), (Slot.bearing, Slot.screw))
+  var shop = Shop(1)
+  shop.stations[1].orders.wear_limit = 12
+  shop.stations[1].machine.wear_by(worn, 12)
+  shop.stations[1].machine.wear_by(other, 11)
+  shop.run_for(4)
+  expect shop.spares.queue.map(spare => spare.place) == [Place { tool: :drill, slot: worn }]
+}
+
+test "an upgrade can be bought with exactly its price, and the best has no next" {
+  var shop = Shop(1)
+  for _ in 0..49 { _ = shop.books.deliver(:hinge, 1) }
+  expect not shop.can_buy(:oil)
+  _ = shop.books.deliver(:hinge, 1)
+  shop.buy(:oil)
+  expect shop.books.money == 0 and shop.levels == Levels { oil: 1 }
+
+  for _ in 0..100 { _ = shop.books.deliver(:arbor, 1) }
+  for _ in 0..2 { shop.buy(:oil) }
+  expect shop.books.money == 13_000 and not shop.can_buy(:oil)
+}
+
+data Wear { microns: Size, knocks: List<Int> }
+
+// What 50,000 hours of cutting do to the drill, if it's put back as it was after each.
+fn measured_wear(oil: Level, error: Microns) -> Wear {
+  var shop = Shop(1), wear = Wear { microns: 0, knocks: [] }
+  shop.levels.oil = oil
+  var drill =
+    Machine(:drill, Setup { screw: Installed(2, error / 2), bearing: Installed(3, error / 2) })
+  drill.inspect()
+  while drill.activity is not :idle { _ = drill.work(0) }
+  drill.start(:replacement(Place { tool: :lathe, slot: :screw }, error))
+  for _ in 0..50_000 {
+    shop.stations[1].machine = drill
+    shop.news.clear()
+    shop.wear(:drill)
+    gained = error_of_its_work(shop.station(:drill).machine) - error
+    if shop.news.is_empty() { wear.microns += gained }
+    if shop.news.size == 1 { wear.knocks.push(gained) }
+  }
+
+  wear
+}
+
+fn error_of_its_work(take cutter: Machine) -> Microns {
+  loop {
+    if cutter.work(0) is :made(_, setup) { return setup.error() }
+  }
+}
+
+test "the oils let through 80, 60 and 40 percent of the wear, and don't soften knocks" {
+  (oil, percent): (Level, Int) = each((1, 80), (2, 60), (3, 40))
+  tallow = measured_wear(0, 600)
+  oiled = measured_wear(oil, 600)
+  expect (100 * oiled.microns / tallow.microns - percent).abs() <= 1
+
+  // A knock is 5 to 25, and each part may also wear by one in that hour.
+  expect oiled.knocks.size > 100 and oiled.knocks.min() == 5
+  expect oiled.knocks.max() is some(hardest) and 25 <= hardest <= 27
+}
+
+test "a looser machine wears faster" {
+  expect measured_wear(0, 600).microns > 2 * measured_wear(0, 60).microns
+}

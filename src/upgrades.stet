@@ -44,3 +44,22 @@ pub fn finest_error(level: Level) -> Microns { [60, 28, 14, 4][level] }
 
 // How much of the usual wear gets past the oil.
 pub fn wear_percent(level: Level) -> Size { [100, 80, 60, 40][level] }
+
+// Money is never spent for nothing, or on something worse.
+pub proof fn each_level_is_better(lower: Level, higher: Level) {
+  claim if lower < higher {
+    hand_count(higher) > hand_count(lower)
+      and finest_error(higher) < finest_error(lower)
+      and wear_percent(higher) < wear_percent(lower)
+  }
+}
+
+test "each level costs and does what the player is told" {
+  levels: List<Level> = [0, 1, 2, 3]
+  expect levels.map(level => hand_count(level)) == [1, 2, 3, 4]
+  expect levels.map(level => finest_error(level)) == [60, 28, 14, 4]
+  expect levels.map(level => wear_percent(level)) == [100, 80, 60, 40]
+  expect levels.map(level => offer(:hands, level).price) == [0, 250, 1500, 5000]
+  expect levels.map(level => offer(:abrasive, level).price) == [0, 500, 2000, 6000]
+  expect levels.map(level => offer(:oil, level).price) == [0, 100, 1000, 4000]
+}
