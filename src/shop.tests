@@ -1,3 +1,5 @@
+import ./model { Model }
+
 fn Shop.run_for(edit self, hours: Size) {
   for _ in 0..hours { @run_hour() }
 }
@@ -266,4 +268,100 @@ test "the oils let through 80, 60 and 40 percent of the wear, and don't soften k
 
 test "a looser machine wears faster" {
   expect measured_wear(0, 600).microns > 2 * measured_wear(0, 60).microns
+}
+
+// The real shop and the model, given the same orders.
+type Twins { shop: Shop, model: Model, spent: Int = 0 }
+
+fn Twins.new(seed: Int) -> Twins { Twins { shop: Shop(seed), model: Model(seed) } }
+
+fn Twins.play(edit self, move: Move) {
+  match move {
+    :wait(hours) => for _ in 0..hours { @run_hour() }
+    :turn(tool, dial, direction) => @shop.turn(tool, dial, direction)
+    :toggle(tool, good) => @shop.toggle_good(tool, good)
+    :inspect(tool) => {
+      @shop.request_inspection(tool)
+      @model.machines[Int(tool)].is_inspection_requested = true
+    }
+    :rebuild(tool) => {
+      @shop.request_rebuild(tool)
+      for slot in Slot.all { @model.order(Place { tool, slot }) }
+    }
+  }
+
+  expect @shop.ledger.parts == @model.records
+  expect Good.all.map(good => @shop.books.tally(good)) == @model.tallies
+  for tool in Tool.all {
+    expect @shop.station(tool).readings == @model.machines[Int(tool)].readings.last_items(200)
+  }
+}
+
+fn Twins.run_hour(edit self) {
+  @model.run_hour(@shop.stations.map(station => copy station.orders), @shop.levels)
+  @shop.run_hour()
+  expect @shop.books.money == @model.income - @spent
+  expect @shop.news.filter(item => item.hour == @shop.hour and item.event is not :bought(_, _))
+    == @model.news
+  expect @shop.spares.wanted() == @model.wanted
+  for tool in Tool.all {
+    expect @shop.station(tool).machine.activity == @model.machines[Int(tool)].activity
+    expect @shop.station(tool).machine.inspection == @model.machines[Int(tool)].inspection
+  }
+}
+
+fn Twins.buy_what_it_can(edit self) {
+  for upgrade in Upgrade.all {
+    if @shop.can_buy(upgrade) {
+      @spent += @shop.levels.next_offer(upgrade)?.price else panic("it can be bought")
+      @shop.buy(upgrade)
+    }
+  }
+}
+
+test "whatever the player does, the shop agrees with the model" (
+  seed: Int,
+  levels: Levels,
+  moves: List<Move>,
+) {
+  var twins = Twins(seed)
+  twins.shop.levels = levels
+  for move in moves { twins.play(move) }
+}
+
+// Generated games are short, so they never get as far as these.
+test "it agrees all the way to clocks, with a player who meddles" {
+  seed = each(0..4)
+  var twins = Twins(seed), whims = random.new(seed)
+  twins.shop.set_all(:inspection_interval, 24)
+  twins.shop.set_all(:wear_limit, 3)
+  twins.shop.set_all(:passes, 6)
+  for _ in 0..200 {
+    twins.play(:wait(24))
+    twins.buy_what_it_can()
+    tool = Tool.all[whims.below(3)]
+    match whims.below(8) {
+      0 => twins.play(:rebuild(tool))
+      1 => twins.play(:inspect(tool))
+      2 => twins.shop.stations[Int(tool)].orders.passes = whims.between(5, 8)
+      else => {}
+    }
+  }
+
+  expect twins.shop.books.clocks() > 1 and twins.shop.station(:lathe).readings.size > 150
+}
+
+test "it agrees all the way to ruin" {
+  var twins = Twins(each(0..4))
+  twins.shop.set_all(:inspection_interval, 6)
+  twins.shop.set_all(:tolerance, parts.max_error)
+  twins.shop.set_all(:wear_limit, 1)
+  twins.shop.set_all(:passes, 0)
+  for day in 0..100 {
+    twins.play(:rebuild(Tool.all[day % 3]))
+    twins.play(:wait(24))
+  }
+
+  expect twins.shop.stations.all(station => station.readings.last() == 2000)
+  expect twins.model.machines.all(model => model.readings.size > 200)
 }
