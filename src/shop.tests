@@ -365,3 +365,67 @@ test "it agrees all the way to ruin" {
   expect twins.shop.stations.all(station => station.readings.last() == 2000)
   expect twins.model.machines.all(model => model.readings.size > 200)
 }
+
+fn Shop.turn_all_the_way(edit self, dial: Dial, direction: Direction) {
+  for _ in 0..20 { @turn(:lathe, dial, direction) }
+  @copy_to_all(:lathe, dial)
+}
+
+// Uses only what the keys can do, and buys nothing. Returns whether every machine has come to read
+// better than the best of them did on the first day.
+fn Shop.is_brought_back(edit self) -> Bool {
+  @turn_all_the_way(:tolerance, :up)
+  @turn_all_the_way(:passes, :up)
+  @turn_all_the_way(:wear_limit, :up)
+  ruined_at = @hour
+  for tool in Tool.all { @request_inspection(tool) }
+
+  for _ in 0..200 {
+    @run_for(24)
+    var true_count = 0
+    for tool in Tool.all {
+      last = @station(tool).machine.inspection else continue
+      if last.hour <= ruined_at { continue }
+      if last.found.error() < 300 { true_count += 1 } else { @request_rebuild(tool) }
+    }
+
+    if true_count == 3 { return true }
+  }
+
+  false
+}
+
+test "a shop that's ruined at any moment of any game can be brought back" (
+  seed: Int,
+  moves: List<Move>,
+  damage: List<(Tool, Slot, Microns)>,
+  is_total: Bool,
+) {
+  var twins = Twins(seed)
+  for move in moves { twins.play(move) }
+
+  var shop = twins.shop
+  for (tool, slot, amount) in damage { shop.stations[Int(tool)].machine.wear_by(slot, amount) }
+  if is_total {
+    for edit station in shop.stations {
+      for slot in Slot.all { station.machine.wear_by(slot, parts.max_error) }
+    }
+  }
+
+  expect shop.is_brought_back()
+}
+
+test "a dial is turned for one machine alone, and copied without the others" {
+  (tool, dial) = (each(Tool.all), each(Dial.all))
+  var shop = Shop(1), turned = Orders {}
+  turned.turn(dial, :down)
+  shop.turn(tool, dial, :down)
+  for other in Tool.all {
+    expect shop.station(other).orders == if other == tool { turned } else { Orders {} }
+  }
+
+  for copied in Dial.all.filter(other => other != dial) { shop.copy_to_all(tool, copied) }
+  expect shop.stations.count(station => station.orders == turned) == 1
+  shop.copy_to_all(tool, dial)
+  expect shop.stations.all(station => station.orders == turned)
+}
