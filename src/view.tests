@@ -1,4 +1,6 @@
+import bytes
 import ./shop { Shop }
+import ./upgrades { Levels }
 
 // Runs the view with no terminal.
 type Player { state: App, session: ui.Session }
@@ -25,6 +27,7 @@ fn Player.watch(edit self, time: Duration) -> Text {
 }
 
 const up = "\x1b[A"
+const down = "\x1b[B"
 const left = "\x1b[D"
 const right = "\x1b[C"
 
@@ -138,4 +141,115 @@ test "no key or size of screen crashes it" (choices: List<u8>, columns: u8, rows
     for _ in 0..5 { player.state.run_hour() }
     _ = player.press("")
   }
+}
+
+// These shops are described in saving.tests. They give the screens figures that never change.
+const young_save: [u8] = embed "old_saves/young.save"
+const clockmaker_save: [u8] = embed "old_saves/clockmaker.save"
+
+fn Player.opening(save: [u8]) -> Player {
+  var player = Player()
+  player.state.shop = bytes.try_decode<Shop>(save[4..]) else panic("it can't be read")
+  player
+}
+
+// Leaves out the padding, so that a test doesn't depend on the widths of columns.
+fn squeezed(screen: Str) -> Text { screen.words().list().join(" ") }
+
+test "the floor shows what the last inspection found, and not the wear since" {
+  var player = Player.opening(young_save)
+  screen = squeezed(player.press(""))
+
+  // The drill's real error is 314.
+  expect screen.contains("│ Not inspected ││ Read 285 µm due ││ Read 302 µm 14h ago │")
+  expect screen.contains("│ screw ? ││ screw 128 +14 wear ││ screw 160 +0 wear │")
+  expect screen.contains("│ bearing ? ││ bearing 128 +15 wear ││ bearing 140 +2 wear │")
+}
+
+test "the floor shows each machine's own work and orders, and the newest news first" {
+  var player = Player.opening(young_save)
+  screen = squeezed(player.press(""))
+  for text in [
+    "│ fitting bearing ██████ ││ inspection ██░░░░ ││ no job it can take │",
+    "│ Inspect every 48 h ││ Inspect every 36 h ││ Inspect every 48 h │",
+    "│ Replace at wear 12 µm ││ Replace at wear 20 µm ││ Replace at wear 20 µm │",
+    "│ Cut within 500 µm ││ Cut within 750 µm ││ Cut within 500 µm │",
+    "│ Hand passes 4 ││ Hand passes 3 ││ Hand passes 3 │",
+    "Fitted lathe bearing #11: 302 → 122 µm, generation 3. day 12 08:00 Scrap",
+    "Scrap from the lathe: a cart axle at 263 µm, over 260.",
+  ] {
+    expect screen.contains(text)
+  }
+}
+
+test "the floor shows how far along each replacement is" {
+  var player = Player.opening(clockmaker_save)
+  screen = squeezed(player.press(""))
+  expect screen.contains("│ grinder screw ████░░ ││ clock wheel")
+  expect screen.contains("│ └ bench 0/6: 13 µm ││ ││ └ being cut │ │ bearing")
+  expect screen.contains("│ ││ └ waits for lathe ││ └ ready: 4 µm │ │ Inspect")
+}
+
+test "the floor says when no machine can meet a Cut within" {
+  var player = Player()
+  _ = player.press("++a{up}---r")
+  screen = player.watch(2s)
+  expect screen.count("nothing can cut it") == 2
+  expect screen.contains("Foreman: Nothing can cut the lathe's parts.")
+}
+
+test "the goods page shows the terms, the tallies and which machines may take each job" {
+  var young = Player.opening(young_save), old_hand = Player.opening(clockmaker_save)
+  screen = squeezed(young.press("2"))
+  expect screen.contains("│ Good Tolerance Hours Price Sold Scrap Lathe Drill Grinder │")
+  expect screen.contains("│ rough hinge 500 µm 4 $2 88 0 ? able stopped │")
+  expect screen.contains("│ door lock 180 µm 6 $10 0 0 ? unable · │")
+  expect squeezed(old_hand.press("2")).contains("│ clock wheel 24 µm 14 $180 45 11 · making · │")
+}
+
+test "the supplies page sells what it shows, at the price that it shows" {
+  var player = Player.opening(clockmaker_save)
+  screen = squeezed(player.press("3"))
+  for text in [
+    "Now an apprentice 2 parts finished at a time │",
+    "▶ Next a journeyman 3 parts finished at a time $1,500 │",
+    "Now diamond paste finishes a part down to 4 µm │ │ There's nothing better. │",
+    "Now mineral oil 60% wear │ │ Next clock oil 40% wear $4,000 │",
+  ] {
+    expect screen.contains(text)
+  }
+
+  _ = player.press("\r{down}\r{down}\r")
+  expect player.state.shop.levels == Levels { hands: 2, abrasive: 3, oil: 3 }
+  expect player.state.shop.books.money == 31_565 - 1500 - 4000
+}
+
+test "the ledger shows a part's parents as worn as they were when they made it" {
+  var player = Player.opening(clockmaker_save)
+  _ = player.press("4")
+  screen = squeezed(player.press("{up}{up}"))
+  for text in [
+    "││ #306 wheel generation 40 │",
+    "││ Cut on the drill, day 109 16:00 │",
+    "││ 12 µm as cut, fit for a clock │",
+    "││ ├ drill's screw #285 4 +1 µm │",
+    "││ └ drill's bearing #293 4 +3 µm │",
+    // This screw made both parents, and wore in between.
+    "││ │ ├ lathe's screw #280 4 +0 µm │",
+    "││ ├ lathe's screw #280 4 +1 µm │",
+  ] {
+    expect screen.contains(text)
+  }
+
+  expect player.press("ss").contains("9 µm as cut, 4 µm after 3 passes")
+}
+
+test "the ledger calls a clock part scrapped only if it's over 24 µm" {
+  (error, fate) = each((24, "fit for a clock"), (25, "scrapped"))
+  var player = Player.opening(clockmaker_save)
+  _ = player.press("4")
+  player.state.serial = player.state.shop.ledger.parts.find_where(
+    part => part.kind is :clock_part(_) and part.error == error
+  ) else panic("there's no such part")
+  expect player.press("").contains("{error} µm as cut, {fate}")
 }
