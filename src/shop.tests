@@ -232,8 +232,10 @@ data Wear { microns: Size, knocks: List<Int> }
 fn measured_wear(oil: Level, error: Microns) -> Wear {
   var shop = Shop(1), wear = Wear { microns: 0, knocks: [] }
   shop.levels.oil = oil
-  var drill =
-    Machine(:drill, Setup { screw: Installed(2, error / 2), bearing: Installed(3, error / 2) })
+  half = error / 2
+  screw = Installed(shop.ledger.record(:machine_part(:screw), :came_with_shop(half)), half)
+  bearing = Installed(shop.ledger.record(:machine_part(:bearing), :came_with_shop(half)), half)
+  var drill = Machine(:drill, Setup { screw, bearing })
   drill.inspect()
   while drill.activity is not :idle { _ = drill.work(0) }
   drill.start(:replacement(Place { tool: :lathe, slot: :screw }, error))
