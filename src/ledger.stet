@@ -59,6 +59,11 @@ pub proof fn only_hands_improve(ledger: Ledger) {
 
 pub Ledger is Bytes
 
+// No record is changed or lost by being turned into bytes and back.
+pub proof fn reads_back(ledger: Ledger) {
+  claim bytes.try_decode<Ledger>(bytes.encode(ledger)) == ledger
+}
+
 pub fn Ledger.new() -> Ledger { Ledger {} }
 
 pub fn Ledger.record(edit self, kind: Kind, origin: Origin) -> Serial {

@@ -22,6 +22,18 @@ Options is cli.Cli { folder as "FOLDER" }
 const time_to_stop = 5s
 const save_interval = 30s
 
+// Nothing else writes a file, or saves a shop.
+claim never uses files except [saving.lock, saving.load, saving.save]
+claim never uses saving.save except [play_saved, autosave]
+claim never uses autosave except [play]
+
+// A game only autosaves to a folder that it has locked and read.
+claim before play(_, folder) {
+  if folder is some(path) {
+    saving.lock(path) returned _ and saving.load(path) returned _
+  }
+}
+
 fn new_game() -> App { App { shop: Shop(Random.below(1 << 32)), dialog: :help } }
 
 // The game goes on after a failure, and the next save tries again.
@@ -53,6 +65,10 @@ fn play(edit state: App, folder: Path?) -> u8 {
 }
 
 fn play_saved(folder: Path) -> u8 {
+  // A save that's damaged or unreadable, or that another run has open, is never written over.
+  claim before saving.save(_, _) { saving.lock returned _ and saving.load returned _ }
+  claim before saving.load(path) { saving.lock(path) returned _ }
+
   _lock = saving.lock(folder)
   var state = if saving.load(folder) is some(saved) { App { shop: saved } } else { new_game() }
   state.is_saved = true
