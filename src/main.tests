@@ -1,7 +1,8 @@
 // These tests run the real main on a simulated machine, where waiting takes no time.
 import extra/tui
 import server/scenarios {
-  HostProcess, becomes_true, main_host, read_file, run_command, start_command, wait, write_file,
+  HostProcess, becomes_true, main_host, read_file, read_file_bytes, run_command, start_command,
+  wait, write_file,
 }
 
 const leaves_full_screen = "\x1b[?1049l"
@@ -81,6 +82,10 @@ test "it says so if there's no terminal" with scenarios {
   })
 }
 
+test "it refuses a second folder" with scenarios {
+  scenarios.run(main, autostart: false, () => { expect run_command("shop other").exit_code == 2 })
+}
+
 test "two runs can't have the same shop" with scenarios {
   scenarios.run(main, autostart: false, () => {
     first = start_marked("shop")
@@ -107,6 +112,35 @@ test "a full disk is reported during the game, and at its end" with scenarios {
     press(game, "", "Not saved:")
     game.type_text("q")
     expect game.wait_for_exit(1s) == 1 and screen(game).contains("can't save the shop")
+  })
+}
+
+test "a shop is saved every 30 seconds" with scenarios {
+  scenarios.run(main, autostart: false, () => {
+    game = start_marked("shop")
+    game.type_text(" ")
+    wait(28s)
+    expect read_file_bytes("shop/workshop.save") is none
+    wait(3s)
+    first = read_file_bytes("shop/workshop.save") else panic("it wasn't saved")
+    wait(30s)
+    expect read_file_bytes("shop/workshop.save") is some(second) and second != first
+    quit(game)
+  })
+}
+
+test "the game goes on after a failed autosave, and the next one mends it" with scenarios {
+  scenarios.run(main, autostart: false, () => {
+    game = start_marked("shop")
+    main_host().edit_disk(disk => disk.free_bytes = 0)
+    wait(30s)
+    press(game, " ", "day 1 01:00")
+    press(game, " ", "Not saved:")
+    main_host().edit_disk(disk => disk.free_bytes = 1_000_000)
+    wait(30s)
+    expect not screen(game).contains("Not saved:")
+    expect read_file_bytes("shop/workshop.save") is not none
+    quit(game)
   })
 }
 
