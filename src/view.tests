@@ -1,4 +1,8 @@
 import bytes
+import ./goods { Good }
+import ./machine { Place }
+import ./orders { Dial, Orders }
+import ./parts { Slot, Tool }
 import ./shop { Shop }
 import ./upgrades { Levels }
 
@@ -46,6 +50,9 @@ test "space pauses, and f changes the speed" {
   expect player.watch(1s).contains("day 1 00:00")
   expect player.press(" f").contains("4×")
   expect player.watch(1s).contains("day 1 10:00")
+  expect player.press("f").contains("16×")
+  expect player.watch(1s).contains("day 3 02:00")
+  expect player.press("f").contains(" 1×")
 }
 
 test "an order is set for one machine, and then for all" {
@@ -69,6 +76,32 @@ test "an order for goods is stopped and resumed" {
   expect player.watch(4s).count("making") == 2
   _ = player.press("\r")
   expect player.watch(1s).count("making") == 3
+}
+
+test "the floor's keys act on the selected machine and dial, and on no other" {
+  (tool, dial) = (each(Tool.all), each(Dial.all))
+  var player = Player(), raised = Orders {}
+  raised.turn(dial, :up)
+
+  // The cursor starts on the last dial.
+  _ = player.press("{right.repeat(Int(tool))}{down.repeat(Int(dial) + 1)}+=-ir")
+  for other in Tool.all {
+    station = player.state.shop.station(other)
+    expect station.orders == if other == tool { raised } else { Orders {} }
+    expect station.is_inspection_requested == (other == tool)
+  }
+
+  expect player.state.shop.spares.wanted() == Slot.all.map(slot => Place { tool, slot })
+}
+
+test "enter stops the selected good on the selected machine, and no other" {
+  (tool, good) = (each(Tool.all), each(Good.hinge, Good.gauge))
+  var player = Player()
+  _ = player.press("2{right.repeat(Int(tool))}{down.repeat(Int(good))}\r")
+  for other in Tool.all {
+    stopped = player.state.shop.station(other).orders.stopped_goods
+    expect Good.all.all(listed => stopped.has(listed) == (other == tool and listed == good))
+  }
 }
 
 test "an upgrade can only be bought with enough money" {
@@ -107,6 +140,13 @@ test "the shop waits while the help is open" {
   expect player.press("?").contains("? brings this back")
   expect player.watch(1s).contains("day 1 00:00")
   _ = player.press("\r")
+  expect player.watch(1s).contains("day 1 02:00")
+}
+
+test "the shop waits while it asks whether to quit" {
+  var player = Player()
+  _ = player.watch(1s)
+  expect player.press("q").contains("isn't saved")
   expect player.watch(1s).contains("day 1 02:00")
 }
 
