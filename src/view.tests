@@ -293,3 +293,22 @@ test "the ledger calls a clock part scrapped only if it's over 24 µm" {
   ) else panic("there's no such part")
   expect player.press("").contains("{error} µm as cut, {fate}")
 }
+
+test "the foreman names the machine that's making scrap, and moves on once that's seen to" {
+  var player = Player.opening(young_save)
+  _ = player.press("")
+  expect player.press("+a").contains("Foreman: The lathe is making scrap.")
+  expect player.press("{down}--").contains("Foreman: We can afford a better oil.")
+  screen = player.press("3{up}\r1")
+  expect screen.contains("The shop now has rapeseed oil.") and not screen.contains("Foreman")
+}
+
+test "the foreman asks for a useless machine to be rebuilt, until it's ordered" {
+  var player = Player()
+
+  // The lathe gets two parts straight off the grinder.
+  _ = player.press("---r")
+  _ = player.watch(12s)
+  expect player.press("+++++a").contains("Foreman: The lathe can't even make hinges.")
+  expect not player.press("r").contains("Foreman")
+}
