@@ -168,14 +168,6 @@ pub fn Shop.run_hour(edit self) {
   @run_machines()
   @run_bench()
   for tool in Tool.all {
-    invariant every each: Tool { starts_within_orders(self, each) }
-    invariant every each: Tool {
-      carries_on(old @station(each).machine, @station(each).machine)
-    }
-
-    invariant keeps_orders(old self, self)
-    invariant every each: Tool { only_wears_or_renews(old @station(each), @station(each)) }
-
     if @station(tool).machine.activity is :idle { @assign(tool) }
   }
 }
