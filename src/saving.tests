@@ -2,7 +2,7 @@ import system { FakeDisk }
 import ./books { Tally }
 import ./goods { Good }
 import ./ledger { Maker, Part }
-import ./machine { Inspection, Place }
+import ./machine { Inspection, Machine, Place }
 import ./orders { Orders }
 import ./parts { Installed, Setup }
 import ./shop { News }
@@ -45,6 +45,17 @@ test "a file that's cut short or has a changed byte is refused" {
 test "a file with a good checksum is refused if it doesn't hold a shop" {
   io.make_folders("shop")
   body = bytes.encode(Shop(1))[..40]
+  io.save("shop/workshop.save", concat([crc.crc32(0, body).be_bytes(), body]))
+  expect load("shop") fails Problem.damaged
+}
+
+test "a save is refused if a machine's part isn't the one in its ledger" {
+  io.make_folders("shop")
+  whole = bytes.encode(Shop(1))
+  lathe = Machine(:lathe, Setup { screw: Installed(0, 170), bearing: Installed(1, 230) })
+  forged = Machine(:lathe, Setup { screw: Installed(0, 170), bearing: Installed(1, 229) })
+  body = whole.replace(bytes.encode(lathe), bytes.encode(forged))
+  expect body != whole and body.size == whole.size
   io.save("shop/workshop.save", concat([crc.crc32(0, body).be_bytes(), body]))
   expect load("shop") fails Problem.damaged
 }
