@@ -95,6 +95,30 @@ test "two runs can't have the same shop" with scenarios {
   })
 }
 
+test "a shop follows its folder to a new name, and spares the shop that takes the old one"
+    with scenarios {
+  is_killed = each(false, true)
+  scenarios.run(main, autostart: false, () => {
+    first = start_marked("shop")
+    main_host().run_function(() => io.rename("shop", "moved") catch e { panic("{e}") })
+    write_file("shop/workshop.save", clockmaker_save)
+
+    // One way tries the autosave, and the other the save on leaving.
+    if is_killed {
+      wait(save_interval + 1s)
+      first.signal(:kill)
+      _ = first.wait_for_exit(1s)
+    } else {
+      quit(first)
+    }
+
+    expect read_file_bytes("shop/workshop.save") is some(kept) and kept[..] == clockmaker_save
+    again = start_command("moved", has_terminal: true)
+    press(again, "", "750 µm")
+    quit(again)
+  })
+}
+
 test "a damaged shop is reported, and left alone" with scenarios {
   scenarios.run(main, autostart: false, () => {
     write_file("shop/workshop.save", "not a shop")
