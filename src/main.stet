@@ -27,6 +27,9 @@ claim never uses files except [saving.lock, saving.load, saving.save]
 claim never uses saving.save except [play_saved, autosave]
 claim never uses autosave except [play]
 
+// A name can come to mean another folder, so nothing is locked, read or written by its path.
+claim never uses files except [io.Folder.open_or_create, io.Folder.lock, io.Folder.read, io.Folder.save]
+
 // A game only autosaves to a folder that it has locked and read.
 claim before play(_, folder) {
   if folder is some(path) {
