@@ -7,7 +7,7 @@ import screen_io { ScreenIo }
 import terminal
 import extra/term_ui as ui
 import ./app { App }
-import ./saving
+import ./saving { LockedFolder }
 import ./shop { Shop }
 import ./view
 
@@ -28,31 +28,34 @@ claim never uses saving.save except [play_saved, autosave]
 claim never uses autosave except [play]
 
 // A name can come to mean another folder, so nothing is locked, read or written by its path.
-claim never uses files except [io.Folder.open_or_create, io.Folder.lock, io.Folder.read, io.Folder.save]
+claim never uses files except [
+  io.Folder.open_or_create,
+  io.Folder.lock,
+  io.Folder.read,
+  io.Folder.save,
+]
 
 // A game only autosaves to a folder that it has locked and read.
-claim before play(_, folder) {
-  if folder is some(path) {
-    saving.lock(path) returned _ and saving.load(path) returned _
-  }
+claim before play(_, home) {
+  if home is not none { saving.lock returned _ and saving.load returned _ }
 }
 
 fn new_game() -> App { App { shop: Shop(Random.below(1 << 32)), dialog: :help } }
 
 // The game goes on after a failure, and the next save tries again.
-fn autosave(edit state: App, folder: Path) {
+fn autosave(edit state: App, home: LockedFolder) {
   if not ui.every("save", save_interval) { return }
   state.save_failure = none
-  saving.save(folder, state.shop) catch e { state.save_failure = "{e}" }
+  saving.save(home, state.shop) catch e { state.save_failure = "{e}" }
 }
 
 // Takes over the terminal, runs the view until it ends, and returns the exit code.
-fn play(edit state: App, folder: Path?) -> u8 {
+fn play(edit state: App, home: read LockedFolder?) -> u8 {
   (ending, received) = terminal.full_screen(time_to_stop, screen => with ScreenIo = screen.io() {
     // `ui.run` would copy the whole ledger at every event.
     options = ui.Options { uses_mouse: false, uses_alt: false }
     ui.run_without_undo(options, (edit provider) => with ui.View = edit provider {
-      if folder is some(path) { autosave(edit state, path) }
+      if home is some(folder) { autosave(edit state, folder) }
       view.show(edit state)
     })
   }) catch e {
@@ -70,13 +73,13 @@ fn play(edit state: App, folder: Path?) -> u8 {
 fn play_saved(folder: Path) -> u8 {
   // A save that's damaged or unreadable, or that another run has open, is never written over.
   claim before saving.save(_, _) { saving.lock returned _ and saving.load returned _ }
-  claim before saving.load(path) { saving.lock(path) returned _ }
+  claim before saving.load(_) { saving.lock(folder) returned _ }
 
-  _lock = saving.lock(folder)
-  var state = if saving.load(folder) is some(saved) { App { shop: saved } } else { new_game() }
+  home = saving.lock(folder)
+  var state = if saving.load(home) is some(saved) { App { shop: saved } } else { new_game() }
   state.is_saved = true
-  code = play(edit state, folder)
-  saving.save(folder, state.shop) catch e {
+  code = play(edit state, home)
+  saving.save(home, state.shop) catch e {
     return io.report(1, "workshop: can't save the shop: {e}")
   }
 
@@ -84,6 +87,9 @@ fn play_saved(folder: Path) -> u8 {
 }
 
 fn main() -> u8 {
+  // A run locks one folder at most, so that's the one that it reads and saves to.
+  claim saving.lock.calls.size <= 1
+
   options = cli.read<Options>("workshop") catch e { return cli.report(e) }
   if options.folder is some(folder) {
     return play_saved(folder.path()) catch e { io.report(1, "workshop: can't open the shop: {e}") }

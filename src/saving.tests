@@ -12,14 +12,14 @@ import ./upgrades { Levels }
 with Fs, Disk, FileInfo, FileControl = FakeDisk.new()
 
 test "a shop that's loaded carries on exactly as it would have" (seed: Int, hours: u8) {
-  io.make_folders("shop")
-  expect load("shop") is none
+  home = lock("shop")
+  expect load(home) is none
 
   var original = Shop(seed)
   original.toggle_good(:drill, :lock)
   for _ in 0..hours { original.run_hour() }
-  save("shop", original)
-  var loaded = load("shop") else panic("it wasn't saved")
+  save(home, original)
+  var loaded = load(home) else panic("it wasn't saved")
   for _ in 0..200 {
     original.run_hour()
     loaded.run_hour()
@@ -29,35 +29,35 @@ test "a shop that's loaded carries on exactly as it would have" (seed: Int, hour
 }
 
 test "a file that's cut short or has a changed byte is refused" {
-  io.make_folders("shop")
-  save("shop", Shop(1))
+  home = lock("shop")
+  save(home, Shop(1))
   whole = io.read("shop/workshop.save")
   for at in 0..whole.size {
     var changed = copy whole
     changed[at] ^= 1
     for contents in [changed, copy whole[..at]] {
       io.save("shop/workshop.save", contents)
-      expect load("shop") fails Problem.damaged
+      expect load(home) fails Problem.damaged
     }
   }
 }
 
 test "a file with a good checksum is refused if it doesn't hold a shop" {
-  io.make_folders("shop")
+  home = lock("shop")
   body = bytes.encode(Shop(1))[..40]
   io.save("shop/workshop.save", concat([crc.crc32(0, body).be_bytes(), body]))
-  expect load("shop") fails Problem.damaged
+  expect load(home) fails Problem.damaged
 }
 
 test "a save is refused if a machine's part isn't the one in its ledger" {
-  io.make_folders("shop")
+  home = lock("shop")
   whole = bytes.encode(Shop(1))
   lathe = Machine(:lathe, Setup { screw: Installed(0, 170), bearing: Installed(1, 230) })
   forged = Machine(:lathe, Setup { screw: Installed(0, 170), bearing: Installed(1, 229) })
   body = whole.replace(bytes.encode(lathe), bytes.encode(forged))
   expect body != whole and body.size == whole.size
   io.save("shop/workshop.save", concat([crc.crc32(0, body).be_bytes(), body]))
-  expect load("shop") fails Problem.damaged
+  expect load(home) fails Problem.damaged
 }
 
 // The build at commit 9c79f31 wrote these, and the figures below are the ones that it had. Between
@@ -67,9 +67,9 @@ const young_save: [u8] = embed "old_saves/young.save"
 const clockmaker_save: [u8] = embed "old_saves/clockmaker.save"
 
 fn opened(contents: [u8]) -> Shop {
-  io.make_folders("shop")
+  home = lock("shop")
   io.save("shop/workshop.save", contents)
-  load("shop") else panic("it's missing")
+  load(home) else panic("it's missing")
 }
 
 test "an earlier build's young shop opens as it was" {
@@ -142,6 +142,7 @@ test "an earlier build's shop carries on, and can be saved again" {
   (money, part_count) = (workshop.books.money, workshop.ledger.parts.size)
   for _ in 0..240 { workshop.run_hour() }
   expect workshop.books.money > money and workshop.ledger.parts.size > part_count
-  save("shop", workshop)
-  expect load("shop")?.ledger.parts == workshop.ledger.parts
+  home = lock("shop")
+  save(home, workshop)
+  expect load(home)?.ledger.parts == workshop.ledger.parts
 }

@@ -48,7 +48,8 @@ fn play(steps: [(Str, Str)]) {
 
 // Ages the saved shop, whose orders are by now the ones that fill the ledger fastest.
 fn leave_overnight() {
-  var workshop = saving.load("shop") else panic("it wasn't saved")
+  home = saving.lock("shop")
+  var workshop = saving.load(home) else panic("it wasn't saved")
   while workshop.hour < 24 * days_in_a_night {
     workshop.run_hour()
     for upgrade in Upgrade.all {
@@ -56,7 +57,7 @@ fn leave_overnight() {
     }
   }
 
-  saving.save("shop", workshop)
+  saving.save(home, workshop)
 }
 
 fn main() {
