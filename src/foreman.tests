@@ -53,3 +53,17 @@ test "a player who settles for four passes still hears what's more pressing" {
   for _ in 0..5 { workshop.run_hour() }
   expect advice(workshop) == :loosen_tolerance(:drill)
 }
+
+test "the foreman gets a shop going again once its hinges are all stopped" {
+  var workshop = Shop(1)
+  for tool in Tool.all { workshop.toggle_good(tool, :hinge) }
+  expect advice_makes_a_clock(edit workshop, 150)
+}
+
+test "the foreman doesn't let a stopped clock part hold up the clock" {
+  (tool, good) =
+    each((Tool.lathe, Good.arbor), (Tool.drill, Good.wheel), (Tool.grinder, Good.pinion))
+  var workshop = Shop(1)
+  workshop.toggle_good(tool, good)
+  expect advice_makes_a_clock(edit workshop, 150)
+}
