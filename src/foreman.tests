@@ -31,8 +31,14 @@ test "the foreman's advice takes a new shop to its first clock" {
 test "it also brings back a shop that was left on any orders" (
   seed: Int,
   turns: List<(Tool, Dial, Direction)>,
+  stopped: [[Bool; 9]; 3],
 ) {
   var workshop = Shop(seed)
+  for tool in Tool.all {
+    for good in Good.all {
+      if stopped[Int(tool)][Int(good)] { workshop.toggle_good(tool, good) }
+    }
+  }
 
   // Each turn is three steps, so that the ends of the dials are tried often.
   for (tool, dial, direction) in turns {
