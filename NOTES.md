@@ -24,6 +24,7 @@
 - A piece has the error that its machine has as the job ends. An error equal to the tolerance passes.
 - Errors run from 1 to 2,000 µm, where a machine is as loose as it can get.
 - Clock parts beyond the twelve that a clock needs count toward later clocks. The game has no end.
+- The foreman mentions a stopped good only if it's the best-paid one that its machine could make, and after his more pressing advice.
 - A damaged save is refused and left alone, and so is a shop that another run has open. If an autosave fails, the screen says so and the game goes on.
 - A game keeps to the folder that it opened, even if that's renamed. If it's removed, that game can't be saved again. The folder may be a link, but the save in it may not.
 - A shop that an earlier build saved still opens, as it was.

@@ -18,6 +18,7 @@ pub type Advice =
   | inspect_sooner(Tool)
   | replace_sooner(Tool)
   | buy(Upgrade)
+  | resume(Tool, Good)
 
 // The most pressing thing to do.
 pub fn advice(workshop: Shop) -> Advice? {
@@ -35,6 +36,11 @@ pub fn advice(workshop: Shop) -> Advice? {
 
   for upgrade in Upgrade.all {
     if workshop.can_buy(upgrade) { return :buy(upgrade) }
+  }
+
+  // A player may have stopped an order on purpose, so this mustn't hide the advice above.
+  for tool in Tool.all {
+    if good_to_resume(workshop, tool) is some(good) { return :resume(tool, good) }
   }
 
   :finish_more(try with_fewer_passes(workshop, advised_passes))
@@ -64,6 +70,14 @@ fn upkeep_advice(workshop: Shop, tool: Tool) -> Advice? {
   )
   if has_new_scrap and interval > advised_interval { return :inspect_sooner(tool) }
   if station.orders.wear_limit > reading / 10 + 1 { :replace_sooner(tool) } else { none }
+}
+
+// The best-paid good that a machine may take, if that's stopped.
+fn good_to_resume(workshop: Shop, tool: Tool) -> Good? {
+  station = workshop.station(tool)
+  possible = Good.all.filter(good => station.machine.may_take(:for_sale(good)))
+  best = try possible.max_by(good => good.price)
+  if station.orders.wants(best) { none } else { best }
 }
 
 // The next rung of the ladder, or none once only clock parts are left.

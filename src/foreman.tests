@@ -8,6 +8,7 @@ fn follow(edit workshop: Shop, given: Advice) {
     :inspect_sooner(tool) => workshop.turn(tool, :inspection_interval, :down)
     :replace_sooner(tool) => workshop.turn(tool, :wear_limit, :down)
     :buy(upgrade) => workshop.buy(upgrade)
+    :resume(tool, good) => workshop.toggle_good(tool, good)
   }
 }
 
@@ -72,4 +73,25 @@ test "the foreman doesn't let a stopped clock part hold up the clock" {
   var workshop = Shop(1)
   workshop.toggle_good(tool, good)
   expect advice_makes_a_clock(edit workshop, 150)
+}
+
+test "the foreman doesn't let a shop scrape by on its cheapest goods" {
+  var workshop = Shop(0)
+  for tool in Tool.all {
+    for good in [Good.axle, :lock, :shears, :valve, :gauge] { workshop.toggle_good(tool, good) }
+  }
+
+  expect advice_makes_a_clock(edit workshop, 150)
+}
+
+test "he doesn't mention a stopped good that its machine couldn't make anyway" {
+  var workshop = Shop(1)
+  for _ in 0..2 { workshop.turn(:lathe, :passes, :up) }
+  workshop.copy_to_all(:lathe, :passes)
+  workshop.toggle_good(:lathe, :axle)
+  for _ in 0..5 { workshop.run_hour() }
+  expect advice(workshop) is none
+
+  workshop.toggle_good(:drill, :hinge)
+  expect advice(workshop) == :resume(:drill, :hinge)
 }

@@ -300,7 +300,9 @@ test "the foreman names the machine that's making scrap, and moves on once that'
   expect player.press("+a").contains("Foreman: The lathe is making scrap.")
   expect player.press("{down}--").contains("Foreman: We can afford a better oil.")
   screen = player.press("3{up}\r1")
-  expect screen.contains("The shop now has rapeseed oil.") and not screen.contains("Foreman")
+  expect screen.contains("The shop now has rapeseed oil.")
+  expect screen.contains("Foreman: The grinder's rough hinges are stopped. Press 2 to resume them.")
+  expect not player.press("2{left}\r1").contains("Foreman")
 }
 
 test "the foreman asks for a useless machine to be rebuilt, until it's ordered" {

@@ -50,6 +50,7 @@ fn words(advice: Advice) -> Text {
       "Wear counts for more now. Lower the {tool.name}'s \"Replace at wear\"."
     :buy(:hands) => "We can afford more hands at the bench. Press 3."
     :buy(upgrade) => "We can afford a better {upgrade.name}. Press 3."
+    :resume(tool, good) => "The {tool.name}'s {good.title}s are stopped. Press 2 to resume them."
   }
 }
 
