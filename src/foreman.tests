@@ -95,3 +95,18 @@ test "he doesn't mention a stopped good that its machine couldn't make anyway" {
   workshop.toggle_good(:drill, :hinge)
   expect advice(workshop) == :resume(:drill, :hinge)
 }
+
+test "the foreman doesn't condemn a machine that has just been given new parts" {
+  var workshop = Shop(1)
+  for _ in 0..3 { workshop.turn(:lathe, :passes, :down) }
+  workshop.copy_to_all(:lathe, :passes)
+  while workshop.hour < 831 {
+    if workshop.hour > 24 * 30 and advice(workshop) is some(given) { follow(edit workshop, given) }
+    workshop.run_hour()
+  }
+
+  expect workshop.station(:grinder).machine.activity == :fitting(:bearing)
+  expect advice(workshop) != :rebuild(:grinder)
+  for _ in 0..5 { workshop.run_hour() }
+  expect workshop.station(:grinder).readings.last_items(2) == [568, 344]
+}
