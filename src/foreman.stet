@@ -22,6 +22,8 @@ pub type Advice =
 
 // The most pressing thing to do.
 pub fn advice(workshop: Shop) -> Advice? {
+  claim if result is some(given) { is_borne_out(given, workshop) }
+
   if with_fewer_passes(workshop, passes_to_improve) is some(tool) { return :finish_more(tool) }
 
   for place in workshop.spares.wanted() {
@@ -46,6 +48,16 @@ pub fn advice(workshop: Shop) -> Advice? {
   :finish_more(try with_fewer_passes(workshop, advised_passes))
 }
 
+// He only judges how true a machine is by an inspection of the parts that it has now.
+spec fn is_borne_out(given: Advice, workshop: Shop) -> Bool {
+  match given {
+    :rebuild(tool) =>
+      workshop.station(tool).machine.inspection is some(last) and last.found.error() > 500
+    :replace_sooner(tool) => workshop.station(tool).machine.inspection is not none
+    else => true
+  }
+}
+
 fn with_fewer_passes(workshop: Shop, passes: Size) -> Tool? {
   Tool.all.first_where(tool => workshop.station(tool).orders.passes < passes)
 }
@@ -55,6 +67,8 @@ fn is_all_inspected(workshop: Shop) -> Bool {
 }
 
 fn upkeep_advice(workshop: Shop, tool: Tool) -> Advice? {
+  claim if result is some(given) { is_borne_out(given, workshop) }
+
   station = workshop.station(tool)
   reading = try station.readings.last()
 
