@@ -70,11 +70,12 @@ fn upkeep_advice(workshop: Shop, tool: Tool) -> Advice? {
   claim if result is some(given) { is_borne_out(given, workshop) }
 
   station = workshop.station(tool)
-  reading = try station.readings.last()
+  reading = station.machine.reading()
 
   // A machine with no work doesn't wear, so no inspection will ever order its parts.
   has_spare_coming = workshop.spares.queue.any(spare => spare.place.tool == tool)
-  if reading > Good.hinge.tolerance and not has_spare_coming { return :rebuild(tool) }
+  is_useless = reading is some(error) and error > Good.hinge.tolerance
+  if is_useless and not has_spare_coming { return :rebuild(tool) }
 
   interval = station.orders.inspection_interval
   has_new_scrap = workshop.news.any(
@@ -83,7 +84,7 @@ fn upkeep_advice(workshop: Shop, tool: Tool) -> Advice? {
       and maker == tool
   )
   if has_new_scrap and interval > advised_interval { return :inspect_sooner(tool) }
-  if station.orders.wear_limit > reading / 10 + 1 { :replace_sooner(tool) } else { none }
+  if station.orders.wear_limit > (try reading) / 10 + 1 { :replace_sooner(tool) } else { none }
 }
 
 // The best-paid good that a machine may take, if that's stopped.
