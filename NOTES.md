@@ -3,6 +3,7 @@
 ## Open questions
 - **What counts as a part?** Screws, bearings and clock parts do, so each gets a permanent record. Other goods, such as hinges, are only counted.
 - **Should a shop outlive the program?** SPEC.md names no file, so a shop is saved only if the player names a folder for it. No time passes while the program is closed.
+- **Should `q` ask first while saves are failing?** It doesn't, so the play since the last good save is lost. REVIEWS.md has this and four smaller questions.
 
 ## Rules that must always hold
 1. A job only goes to a machine whose last inspection says it can meet the tolerance.

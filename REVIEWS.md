@@ -10,6 +10,8 @@
 - Followed the foreman in 8,000 games, from new shops and from ones left for months on random orders. He reached a clock in all 6,000 that had no stopped good.
 
 ### Bugs, worst first
+All three are now fixed, in the commits that follow the review.
+
 1. **A running game writes over another shop.** Start `tmp/main shop`. While it runs, `mv shop moved`, and copy a 110-day shop to `shop`. A second `tmp/main shop` opens that. Quit the second, and then the first. The 110-day shop should be untouched, since the first run never locked or read it (README.md, rule 8). It was replaced by the first run's shop with no warning, and `moved` was left empty. With the rename alone, quitting fails to save.
 2. **The foreman leaves a player stuck on a stopped order.** In a new shop, set 5 passes and stop all three machines' hinges. After 100 days there's no money, no work and no advice. Stop one clock part instead, and there's never a clock, and again no advice. README.md says "If you're stuck, do what the foreman says", and that his advice leads to a clock.
 3. **The foreman condemns a machine that has just been mended.** Take `Shop(1)`, run it for 30 days on 0 passes, and then follow him. At hour 831 the grinder is being given its second new part, and he says "The grinder can't even make hinges. Select it and press r." Its next inspection reads 344 µm, and hinges need 500. He should wait for that, since fitting a part voids the last inspection (NOTES.md). Heeding him throws away two new parts. It happened in 890 of 2,000 recoveries.
