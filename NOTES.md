@@ -1,9 +1,7 @@
 # Notes
 
 ## Open questions
-- **What counts as a part?** Screws, bearings and clock parts do, so each gets a permanent record. Other goods, such as hinges, are only counted.
-- **Should a shop outlive the program?** SPEC.md names no file, so a shop is saved only if the player names a folder for it. No time passes while the program is closed.
-- **Should `q` ask first while saves are failing?** It doesn't, so the play since the last good save is lost. REVIEWS.md has this and four smaller questions.
+None.
 
 ## Rules that must always hold
 1. A job only goes to a machine whose last inspection says it can meet the tolerance.
@@ -15,10 +13,11 @@
 7. However far my shop has drifted, I can bring it back.
 
 ## Other rules
+- Screws, bearings and clock parts each get a permanent record. Other goods, such as hinges, are only counted.
 - A free machine fits a finished part first, then has any inspection that's due, then cuts a replacement, and only then makes goods. Nothing interrupts a job, and a job keeps the tolerance that it started with.
 - Fitting a part voids the last inspection, so the machine is inspected before its next job.
 - A replacement waits for whichever other machine has the better reading. Ties go to the lathe, and then the drill.
-- Replacements cost only time. A finished one is always fitted, even if it's worse than the old one or unseen wear put it over its tolerance.
+- Replacements cost only time. A finished one is always fitted, even if it's worse than the old one or unseen wear put it over its tolerance, since that's how a shop drifts.
 - Each place has at most one replacement on its way. The bench takes parts in the order that they were cut, and a change to the hand passes applies to those already there.
 - A part's nth pass takes 2n hours. Finishing stops early at the abrasive's limit.
 - A machine wears only while it cuts, and faster the looser it is. Now and then a part takes a knock of 5 to 25 µm, which oil doesn't soften.
@@ -26,6 +25,7 @@
 - Errors run from 1 to 2,000 µm, where a machine is as loose as it can get.
 - Clock parts beyond the twelve that a clock needs count toward later clocks. The game has no end.
 - The foreman mentions a stopped good only if it's the best-paid one that its machine could make, and after his more pressing advice.
+- A shop is saved only if the player names a folder for it. No time passes while it's closed.
 - A damaged save is refused and left alone, and so is a shop that another run has open. If an autosave fails, the screen says so and the game goes on.
 - A game keeps to the folder that it opened, even if that's renamed. If it's removed, that game can't be saved again. The folder may be a link, but the save in it may not.
 - A shop that an earlier build saved still opens, as it was.

@@ -17,6 +17,8 @@ All three are now fixed, in the commits that follow the review.
 3. **The foreman condemns a machine that has just been mended.** Take `Shop(1)`, run it for 30 days on 0 passes, and then follow him. At hour 831 the grinder is being given its second new part, and he says "The grinder can't even make hinges. Select it and press r." Its next inspection reads 344 µm, and hinges need 500. He should wait for that, since fitting a part voids the last inspection (NOTES.md). Heeding him throws away two new parts. It happened in 890 of 2,000 recoveries.
 
 ### For the owner to decide
+The owner has since answered all five. NOTES.md and README.md have what holds now.
+
 - **Should `q` ask first while saves are failing?** With a full disk or a removed folder, the screen says "Not saved", but `q` quits at once and all play since the last good save is lost. A game with no folder does ask.
 - **Should a save that's copied into the folder during a game be kept?** The running game writes over it, so a backup has to be restored with the game closed. The other way is to stop saving, which loses the running game.
 - **Should a replacement that's worse than the old part be fitted?** It is, as NOTES.md says. On 0 passes, one `r` takes the lathe from 400 to 601 µm, where it can make nothing, and the order can't be canceled.
