@@ -1,9 +1,12 @@
 // These tests run the real main on a simulated machine, where waiting takes no time.
+import bytes
+import crc
 import extra/tui
 import server/scenarios {
   HostProcess, becomes_true, main_host, read_file, read_file_bytes, run_command, start_command,
   wait, write_file,
 }
+import ./widgets
 
 const leaves_full_screen = "\x1b[?1049l"
 
@@ -31,6 +34,9 @@ fn quit(game: HostProcess) {
   game.type_text("q")
   expect game.wait_for_exit(1s) == 0 and game.terminal_output().contains(leaves_full_screen)
 }
+
+fn fill_disk() { main_host().edit_disk(disk => disk.free_bytes = 0) }
+fn make_room() { main_host().edit_disk(disk => disk.free_bytes = 1_000_000) }
 
 test "q asks before it discards a shop that isn't saved" with scenarios {
   scenarios.run(main, autostart: false, () => {
@@ -131,7 +137,7 @@ test "a damaged shop is reported, and left alone" with scenarios {
 test "a full disk is reported during the game, and at its end" with scenarios {
   scenarios.run(main, autostart: false, () => {
     game = start_marked("shop")
-    main_host().edit_disk(disk => disk.free_bytes = 0)
+    fill_disk()
     wait(save_interval)
     press(game, "", "Not saved:")
     game.type_text("q")
@@ -156,11 +162,11 @@ test "a shop is saved every 30 seconds" with scenarios {
 test "the game goes on after a failed autosave, and the next one mends it" with scenarios {
   scenarios.run(main, autostart: false, () => {
     game = start_marked("shop")
-    main_host().edit_disk(disk => disk.free_bytes = 0)
+    fill_disk()
     wait(30s)
     press(game, " ", "day 1 01:00")
     press(game, " ", "Not saved:")
-    main_host().edit_disk(disk => disk.free_bytes = 1_000_000)
+    make_room()
     wait(30s)
     expect not screen(game).contains("Not saved:")
     expect read_file_bytes("shop/workshop.save") is not none
@@ -186,5 +192,129 @@ test "an autosave survives a kill, and whatever fails in a later save" with scen
     press(third, "", "Cut within")
     expect screen(third).contains("1000 µm") or (code != 0 and screen(third).contains("750 µm"))
     quit(third)
+  })
+}
+
+// Opens a shop that was saved at day 11 00:00.
+fn start_at_day_11() -> HostProcess {
+  var workshop = Shop(1)
+  for _ in 0..240 { workshop.run_hour() }
+  encoded = bytes.encode(workshop)
+  write_file("shop/workshop.save", concat([crc.crc32(0, encoded).be_bytes(), encoded]))
+  game = start_command("shop", has_terminal: true)
+  press(game, "", "day 11 0")
+  game
+}
+
+fn saved_shop() -> Shop {
+  contents = read_file_bytes("shop/workshop.save") else panic("it wasn't saved")
+  bytes.try_decode<Shop>(contents[4..]) else panic("it can't be read")
+}
+
+// Returns the shop's hour, by the date in the header.
+fn hour_shown(game: HostProcess) -> Int {
+  shown = screen(game)
+  (_, some(date)) = shown.lines()[0].cut_text("day ") else panic("there's no date in {shown}")
+  [day, time, ..] = date.words().list() else panic("there's no time in {date}")
+  24 * ((day.to_int() else panic("it isn't a day")) - 1)
+    + (time.trim_suffix(":00").to_int() else panic("it isn't a time"))
+}
+
+const question = "Quit without saving?"
+
+test "q asks before it loses the play in a folder that was removed" with scenarios {
+  scenarios.run(main, autostart: false, () => {
+    game = start_at_day_11()
+    main_host().run_function(() => io.remove_tree("shop") catch e { panic("{e}") })
+    wait(save_interval)
+    press(game, "", "Not saved:")
+    press(game, "q", question)
+    expect screen(game).count("no such file or folder") == 2
+    expect screen(game).contains("last saved on day 11 00:00")
+
+    asked_at = hour_shown(game)
+    wait(save_interval + 5s)
+    expect hour_shown(game) == asked_at
+    game.type_text("n")
+    wait(1s)
+    expect hour_shown(game) == asked_at + 2
+    expect screen(game).contains("Not saved:") and not screen(game).contains(question)
+
+    game.type_text("qy")
+    expect game.wait_for_exit(1s) == 1 and game.terminal_output().contains(leaves_full_screen)
+    expect screen(game).contains("can't save the shop") and screen(game).contains("no such file")
+  })
+}
+
+test "q asks if its own save is the first to fail, and leaves once there's room" with scenarios {
+  scenarios.run(main, autostart: false, () => {
+    game = start_at_day_11()
+    wait(save_interval + 1s)
+    fill_disk()
+    expect not screen(game).contains("Not saved:")
+    press(game, "q", question)
+    expect saved_shop().hour > 240
+    expect screen(game).contains("last saved on {widgets.date(saved_shop().hour)}")
+
+    game.type_text("\x1b")
+    wait(1s)
+    expect screen(game).contains("Not saved:") and not screen(game).contains(question)
+    make_room()
+    press(game, " ", "paused")
+    left_at = hour_shown(game)
+    quit(game)
+
+    again = start_command("shop", has_terminal: true)
+    press(again, " ", "paused")
+    expect hour_shown(again) == left_at
+    quit(again)
+  })
+}
+
+test "q on the opening help says that the shop has never been saved, and y tries again"
+    with scenarios {
+  scenarios.run(main, autostart: false, () => {
+    game = start_command("shop", has_terminal: true)
+    press(game, "", "enter carry on")
+    fill_disk()
+    press(game, "q", question)
+    expect screen(game).contains("has never been saved")
+    make_room()
+    game.type_text("y")
+    expect game.wait_for_exit(1s) == 0 and saved_shop().hour == 0
+  })
+}
+
+test "an autosave that works closes the question, and the game carries on" with scenarios {
+  scenarios.run(main, autostart: false, () => {
+    game = start_at_day_11()
+    fill_disk()
+    press(game, "q", question)
+    asked_at = hour_shown(game)
+    make_room()
+    expect becomes_true(30s, () => not screen(game).contains(question))
+    expect not screen(game).contains("Not saved:") and saved_shop().hour == asked_at
+    wait(1s)
+    expect hour_shown(game) > asked_at
+    quit(game)
+  })
+}
+
+test "Ctrl-C, a signal and a closed terminal never ask" with scenarios {
+  (code, is_asking) = (each(1, 143, 129), each(false, true))
+  scenarios.run(main, autostart: false, () => {
+    game = start_marked("shop")
+    fill_disk()
+    wait(save_interval)
+    press(game, "", "Not saved:")
+    if is_asking { press(game, "q", question) }
+    match code {
+      1 => game.type_text("\x03")
+      143 => game.signal(:term)
+      else => game.signal(:hup)
+    }
+
+    expect game.wait_for_exit(1s) == code and screen(game).contains("can't save the shop")
+    expect game.terminal_output().contains(question) == is_asking
   })
 }
