@@ -27,6 +27,9 @@ claim never uses files except [saving.lock, saving.load, saving.save]
 claim never uses saving.save except [play_saved, autosave]
 claim never uses autosave except [play]
 
+// Nothing else quits the game.
+claim never uses ui.quit except [show_and_save]
+
 // A name can come to mean another folder, so nothing is locked, read or written by its path.
 claim never uses files except [
   io.Folder.open_or_create,
@@ -49,14 +52,26 @@ fn autosave(edit state: App, home: LockedFolder) {
   saving.save(home, state.shop) catch e { state.save_failure = "{e}" }
 }
 
+// One pass of the view, which runs after every key or timer.
+fn show_and_save(edit state: App, home: read LockedFolder?) {
+  // A game with a folder only quits with its shop saved just as it's left, or when the player has
+  // been asked and says yes.
+  claim home is none
+    or not ui.quit called
+    or (last saving.save(_, saved) returned _ and identical(saved, state.shop))
+    or (old state.dialog is some(:confirm_quit) and ui.is_pressed(:char('y')) returned true)
+
+  if home is some(folder) { autosave(edit state, folder) }
+  view.show(edit state)
+}
+
 // Takes over the terminal, runs the view until it ends, and returns the exit code.
 fn play(edit state: App, home: read LockedFolder?) -> u8 {
   (ending, received) = terminal.full_screen(time_to_stop, screen => with ScreenIo = screen.io() {
     // `ui.run` would copy the whole ledger at every event.
     options = ui.Options { uses_mouse: false, uses_alt: false }
     ui.run_without_undo(options, (edit provider) => with ui.View = edit provider {
-      if home is some(folder) { autosave(edit state, folder) }
-      view.show(edit state)
+      show_and_save(edit state, home)
     })
   }) catch e {
     return io.report(1, "workshop: can't use the terminal: {e}")

@@ -6,6 +6,7 @@ import server/scenarios {
   HostProcess, becomes_true, main_host, read_file, read_file_bytes, run_command, start_command,
   wait, write_file,
 }
+import ./app { Page }
 import ./widgets
 
 const leaves_full_screen = "\x1b[?1049l"
@@ -316,5 +317,53 @@ test "Ctrl-C, a signal and a closed terminal never ask" with scenarios {
 
     expect game.wait_for_exit(1s) == code and screen(game).contains("can't save the shop")
     expect game.terminal_output().contains(question) == is_asking
+  })
+}
+
+type Step = open(Page) | help | enter | pause | fill_disk | make_room | watch(Seconds) | try_to_quit
+type Seconds = Int where 0 <= it <= 35
+type Steps = List<Step> where it.size <= 12
+
+test "wherever q is pressed, it leaves with all the play saved, or it asks" (
+  is_new: Bool,
+  steps: Steps,
+) with scenarios {
+  scenarios.run(main, autostart: false, () => {
+    game = if is_new { start_command("shop", has_terminal: true) } else { start_at_day_11() }
+    press(game, "", "q quit")
+    var is_full = false
+    for step in steps + [Step.fill_disk, :try_to_quit, :make_room, :try_to_quit] {
+      match step {
+        :open(page) => game.type_text("{page.key}")
+        :help => game.type_text("?")
+        :enter => game.type_text("\r")
+        :pause => game.type_text(" ")
+        :watch(seconds) => wait(1s * seconds)
+        :fill_disk | :make_room => {
+          is_full = step is :fill_disk
+          if is_full { fill_disk() } else { make_room() }
+        }
+        :try_to_quit if is_full => {
+          press(game, "q", question)
+          expect screen(game).contains(
+            if read_file_bytes("shop/workshop.save") is none {
+              "has never been saved"
+            } else {
+              "last saved on {widgets.date(saved_shop().hour)}"
+            }
+          )
+
+          press(game, "n", "Not saved:")
+        }
+        :try_to_quit => {
+          left_at = hour_shown(game)
+          quit(game)
+          expect saved_shop().hour == left_at
+          return
+        }
+      }
+
+      wait(10ms)
+    }
   })
 }
