@@ -11,6 +11,7 @@ None.
 5. A machine never gets truer unless it's given a new part.
 6. I'm paid for every piece that's within tolerance, and never for scrap.
 7. However far my shop has drifted, I can bring it back.
+8. `q` never loses any of my play without asking me first.
 
 ## Other rules
 - Screws, bearings and clock parts each get a permanent record. Other goods, such as hinges, are only counted.
@@ -26,6 +27,10 @@ None.
 - Clock parts beyond the twelve that a clock needs count toward later clocks. The game has no end.
 - The foreman mentions a stopped good only if it's the best-paid one that its machine could make, and after his more pressing advice.
 - A shop is saved only if the player names a folder for it. No time passes while it's closed.
-- A damaged save is refused and left alone, and so is a shop that another run has open. If an autosave fails, the screen says so and the game goes on.
+- A damaged save is refused and left alone, and so is a shop that another run has open. If a save fails, the screen says "Not saved" until one works, and the game goes on.
+- In a game with a folder, `q` saves and leaves, on any page or notice. If that save fails, it asks, and gives the reason and the day and hour of the last good save, or says that there's been none. A shop that was just opened counts as saved at the hour that it opened at.
+- The shop waits while that question is open, and an autosave that works closes it. `n` or Escape goes back to the page, and not to a notice that was over it. `y` tries once more, and exits with 0 if it saved, or else with the reason and 1.
+- Ctrl-C, a signal and a closed terminal try one last save, and never ask.
+- In a game with no folder, `q` asks once the shop's first hour has passed. Until then there's no play to lose.
 - A game keeps to the folder that it opened, even if that's renamed. If it's removed, that game can't be saved again. The folder may be a link, but the save in it may not.
 - A shop that an earlier build saved still opens, as it was.

@@ -25,10 +25,16 @@ pub fn Speed.next(self) -> Speed { Speed.all[(Int(self) + 1) % Speed.all.size] }
 
 pub type Dialog = help | first_clock(hour: Size) | confirm_quit
 
+// In a game with a folder, q only asks for a save. Once that has worked, the game is over.
+pub type Stage = playing | saving_to_quit | saved_and_quit
+
 pub data App {
   shop: Shop,
-  is_saved: Bool = false,
+  has_folder: Bool = false,
+  // The shop's hour at its last good save.
+  saved_hour: Size? = none,
   save_failure: Text? = none,
+  stage: Stage = :playing,
   speed: Speed = :normal,
   is_paused: Bool = false,
   page: Page = :floor,

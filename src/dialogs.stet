@@ -18,6 +18,9 @@ const help = """
   To begin, press + twice for 5 hand passes, and a to set all three machines. Keys 1 to 4 change the page, and ? brings this back.
   """
 
+const no_folder =
+  "This shop isn't saved. To keep the next one, name a folder when you start the program."
+
 const clock = """
   ╭─────────╮
   │   XII   │
@@ -59,16 +62,39 @@ fn notice(edit state: App, title: Str, width: Size, body: fn()) {
 }
 
 pub fn request_quit(edit state: App) {
-  if state.is_saved or state.shop.hour == 0 { ui.quit() } else { state.dialog = :confirm_quit }
+  if state.has_folder {
+    state.stage = :saving_to_quit
+  } else if state.shop.hour == 0 {
+    ui.quit()
+  } else {
+    state.dialog = :confirm_quit
+  }
 }
 
 fn confirm_quit(edit state: App) {
-  ui.dialog("quit", "Close the shop for good?", gap: 1, () => {
-    ui.text(
-      "This shop isn't saved. To keep the next one, name a folder when you start the program."
-    )
+  (title, width, explanation): (Str, Size, Text) = match state.save_failure {
+    some(reason) => ("Quit without saving?", 76, failed_save(state.saved_hour, reason))
+    none => ("Close the shop for good?", 50, no_folder)
+  }
+
+  ui.dialog("quit", title, width: :fixed(width), gap: 1, () => {
+    ui.text(explanation)
     if ui.is_pressed(:char('y'), help: "quit") { ui.quit() }
     if ui.is_pressed(:char('n'), help: "stay") or ui.is_pressed(:escape) { state.dialog = none }
     ui.key_help()
   })
+}
+
+fn failed_save(saved_hour: Size?, reason: Str) -> Text {
+  history: Text = match saved_hour {
+    some(hour) => "This shop was last saved on {widgets.date(hour)}."
+    none => "This shop has never been saved."
+  }
+
+  """
+    {history}
+    It can't be saved now: {reason}
+
+    Quitting tries once more. If that fails, your unsaved play is lost.
+    """
 }

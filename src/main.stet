@@ -24,8 +24,8 @@ const save_interval = 30s
 
 // Nothing else writes a file, or saves a shop.
 claim never uses files except [saving.lock, saving.load, saving.save]
-claim never uses saving.save except [play_saved, autosave]
-claim never uses autosave except [play]
+claim never uses saving.save except [play_saved, try_to_save]
+claim never uses try_to_save except [play]
 
 // Nothing else quits the game.
 claim never uses ui.quit except [show_and_save]
@@ -38,22 +38,44 @@ claim never uses files except [
   io.Folder.save,
 ]
 
-// A game only autosaves to a folder that it has locked and read.
+// A game only saves to a folder that it has locked and read.
 claim before play(_, home) {
   if home is not none { saving.lock returned _ and saving.load returned _ }
 }
 
 fn new_game() -> App { App { shop: Shop(Random.below(1 << 32)), dialog: :help } }
 
-// The game goes on after a failure, and the next save tries again.
+// Returns whether it worked. The game goes on after a failure, and the next save tries again.
+fn try_to_save(edit state: App, home: LockedFolder) -> Bool {
+  saving.save(home, state.shop) catch e {
+    state.save_failure = "{e}"
+    return false
+  }
+
+  state.save_failure = none
+  state.saved_hour = state.shop.hour
+  true
+}
+
 fn autosave(edit state: App, home: LockedFolder) {
   if not ui.every("save", save_interval) { return }
-  state.save_failure = none
-  saving.save(home, state.shop) catch e { state.save_failure = "{e}" }
+  if try_to_save(edit state, home) and state.dialog is some(:confirm_quit) { state.dialog = none }
+}
+
+fn save_and_quit(edit state: App, home: LockedFolder) {
+  if try_to_save(edit state, home) {
+    state.stage = :saved_and_quit
+    ui.quit()
+  } else {
+    state.stage = :playing
+    state.dialog = :confirm_quit
+  }
 }
 
 // One pass of the view, which runs after every key or timer.
 fn show_and_save(edit state: App, home: read LockedFolder?) {
+  require state.has_folder == (home is not none)
+
   // A game with a folder only quits with its shop saved just as it's left, or when the player has
   // been asked and says yes.
   claim home is none
@@ -61,12 +83,24 @@ fn show_and_save(edit state: App, home: read LockedFolder?) {
     or (last saving.save(_, saved) returned _ and identical(saved, state.shop))
     or (old state.dialog is some(:confirm_quit) and ui.is_pressed(:char('y')) returned true)
 
-  if home is some(folder) { autosave(edit state, folder) }
+  // The save on leaving is only skipped after one that worked, with no change to the shop since.
+  claim if state.stage is :saved_and_quit and home is not none {
+    (last saving.save(_, saved) returned _ and identical(saved, state.shop))
+      or (old state.stage is :saved_and_quit and identical(state.shop, old state.shop))
+  }
+
+  folder = home else return view.show(edit state)
+
+  // There's no later save, so a pass that comes after the quit mustn't change the shop.
+  if state.stage is :saved_and_quit { return }
+  autosave(edit state, folder)
   view.show(edit state)
+  if state.stage is :saving_to_quit { save_and_quit(edit state, folder) }
 }
 
 // Takes over the terminal, runs the view until it ends, and returns the exit code.
 fn play(edit state: App, home: read LockedFolder?) -> u8 {
+  state.has_folder = home is not none
   (ending, received) = terminal.full_screen(time_to_stop, screen => with ScreenIo = screen.io() {
     // `ui.run` would copy the whole ledger at every event.
     options = ui.Options { uses_mouse: false, uses_alt: false }
@@ -91,9 +125,13 @@ fn play_saved(folder: Path) -> u8 {
   claim before saving.load(_) { saving.lock(folder) returned _ }
 
   home = saving.lock(folder)
-  var state = if saving.load(home) is some(saved) { App { shop: saved } } else { new_game() }
-  state.is_saved = true
+  var state = match saving.load(home) {
+    some(saved) => App { saved_hour: saved.hour, shop: saved }
+    none => new_game()
+  }
+
   code = play(edit state, home)
+  if state.stage is :saved_and_quit { return code }
   saving.save(home, state.shop) catch e {
     return io.report(1, "workshop: can't save the shop: {e}")
   }

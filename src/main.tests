@@ -141,7 +141,7 @@ test "a full disk is reported during the game, and at its end" with scenarios {
     fill_disk()
     wait(save_interval)
     press(game, "", "Not saved:")
-    game.type_text("q")
+    game.type_text("qy")
     expect game.wait_for_exit(1s) == 1 and screen(game).contains("can't save the shop")
   })
 }
@@ -176,6 +176,8 @@ test "the game goes on after a failed autosave, and the next one mends it" with 
 }
 
 test "an autosave survives a kill, and whatever fails in a later save" with scenarios {
+  // Ctrl-C tries one save. If the save for q fails, y tries a second.
+  (keys, code_if_saved) = each(("qy", 0), ("\x03", 130))
   scenarios.run(main, autostart: false, () => {
     first = start_marked("shop")
     wait(save_interval + 1s)
@@ -185,13 +187,14 @@ test "an autosave survives a kill, and whatever fails in a later save" with scen
     second = start_command("shop", has_terminal: true)
     press(second, " \x1b[A+", "1000 µm")
     code = simulate(() => {
-      second.type_text("q")
+      second.type_text(keys)
       second.wait_for_exit(20m)
     })
 
     third = start_command("shop", has_terminal: true)
     press(third, "", "Cut within")
-    expect screen(third).contains("1000 µm") or (code != 0 and screen(third).contains("750 µm"))
+    expect screen(third).contains("1000 µm")
+      or (code != code_if_saved and screen(third).contains("750 µm"))
     quit(third)
   })
 }
