@@ -12,6 +12,7 @@ None.
 6. I'm paid for every piece that's within tolerance, and never for scrap.
 7. However far my shop has drifted, I can bring it back.
 8. `q` never loses any of my play without asking me first.
+9. Asking to quit and then staying changes nothing in my shop.
 
 ## Other rules
 - Screws, bearings and clock parts each get a permanent record. Other goods, such as hinges, are only counted.

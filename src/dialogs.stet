@@ -32,6 +32,8 @@ const clock = """
 const pendulum = ["│ o   │", "│  o  │", "│   o │", "│  o  │"]
 
 pub fn show(edit state: App) {
+  claim identical(state.shop, old state.shop)
+
   dialog = state.dialog else return
   match dialog {
     :help => notice(edit state, "The Workshop Runs Itself", 80, () => ui.text(help))
@@ -62,6 +64,8 @@ fn notice(edit state: App, title: Str, width: Size, body: fn()) {
 }
 
 pub fn request_quit(edit state: App) {
+  claim identical(state.shop, old state.shop)
+
   if state.has_folder {
     state.stage = :saving_to_quit
   } else if state.shop.hour == 0 {

@@ -58,11 +58,15 @@ fn try_to_save(edit state: App, home: LockedFolder) -> Bool {
 }
 
 fn autosave(edit state: App, home: LockedFolder) {
+  claim identical(state.shop, old state.shop)
+
   if not ui.every("save", save_interval) { return }
   if try_to_save(edit state, home) and state.dialog is some(:confirm_quit) { state.dialog = none }
 }
 
 fn save_and_quit(edit state: App, home: LockedFolder) {
+  claim identical(state.shop, old state.shop)
+
   if try_to_save(edit state, home) {
     state.stage = :saved_and_quit
     ui.quit()

@@ -370,3 +370,51 @@ test "wherever q is pressed, it leaves with all the play saved, or it asks" (
     }
   })
 }
+
+test "asking to quit and then staying changes nothing, whatever is typed at the question"
+    with scenarios {
+  (page, answer) = (each(Page.all), each("n", "\x1b"))
+  scenarios.run(main, autostart: false, () => {
+    write_file("shop/workshop.save", clockmaker_save)
+    game = start_command("shop", has_terminal: true)
+    press(game, " {page.key}", "paused")
+    wait(save_interval)
+    (shop_before, screen_before) = (bytes.encode(saved_shop()), screen(game))
+
+    fill_disk()
+    press(game, "q", question)
+    game.type_text("+ar-=i\r\x1b[A\x1b[Cs f?q2")
+    wait(save_interval)
+    expect screen(game).contains(question)
+    game.type_text(answer)
+    wait(1s)
+    expect not screen(game).contains(question)
+
+    make_room()
+    wait(save_interval)
+    expect screen(game) == screen_before and bytes.encode(saved_shop()) == shop_before
+    quit(game)
+  })
+}
+
+test "q leaves after one good save, and needs no second" with scenarios {
+  scenarios.run(main, autostart: false, () => {
+    game = start_marked("shop")
+
+    // There's room for one file with its checksum, but not for a new one beside it.
+    main_host().edit_disk(disk => disk.free_bytes = 2 * bytes.encode(Shop(1)).size)
+    quit(game)
+    expect saved_shop().station(:lathe).orders.tolerance == 750
+  })
+}
+
+test "a long reason doesn't push the last save or the keys out of the question" with scenarios {
+  scenarios.run(main, autostart: false, () => {
+    game = start_marked("my-shop/".repeat(40))
+    fill_disk()
+    press(game, "q", question)
+    for text in ["has never been saved", "the disk is full", "y quit", "n stay"] {
+      expect screen(game).contains(text)
+    }
+  })
+}

@@ -10,6 +10,9 @@ import ./widgets
 
 // This runs again after every key or timer, so the state only changes inside a handler.
 pub fn show(edit state: App) {
+  // The shop waits while it asks whether to quit.
+  claim if old state.dialog is some(:confirm_quit) { state.shop.hour == old state.shop.hour }
+
   if state.is_running() and ui.every("hour", state.speed.beat()) { state.run_hour() }
 
   header(state)

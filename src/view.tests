@@ -170,6 +170,14 @@ test "the first clock is celebrated, and the shop carries on" {
   expect player.press("\r1").contains("Clock no. 2:")
 }
 
+test "q on the first clock's notice saves before it leaves" {
+  var player = clockmaker()
+  player.state.has_folder = true
+  expect player.press("").contains("It ticks!")
+  _ = player.press("q")
+  expect player.state.stage is :saving_to_quit and not player.session.has_quit()
+}
+
 test "no key or size of screen crashes it" (choices: List<u8>, columns: u8, rows: u8) {
   set_time_limit(120s)
   var player = Player()
