@@ -431,3 +431,6 @@ test "a dial is turned for one machine alone, and copied without the others" {
   shop.copy_to_all(tool, dial)
   expect shop.stations.all(station => station.orders == turned)
 }
+
+// A shop that has only aged in its figures, for the tests of the screen.
+pub fn with_figures(hour: Size, figures: Books) -> Shop { Shop { ..Shop(1), hour, books: figures } }

@@ -1,4 +1,5 @@
 import bytes
+import ./books { Tally }
 import ./goods { Good }
 import ./machine { Place }
 import ./orders { Dial, Orders }
@@ -321,4 +322,37 @@ test "the foreman asks for a useless machine to be rebuilt, until it's ordered" 
   _ = player.watch(12s)
   expect player.press("+++++a").contains("Foreman: The lathe can't even make hinges.")
   expect not player.press("r").contains("Foreman")
+}
+
+fn Player.with_figures(day: Size, money: Size, tally: Tally = Tally {}) -> Player {
+  var player = Player()
+  player.state.shop = shop.with_figures(24 * (day - 1), books.with_figures(money, tally))
+  player
+}
+
+// Returns the header's words after these keys are typed.
+fn Player.top_line(edit self, keys: Str) -> Text { squeezed(@press(keys).lines()[0]) }
+
+const tabs = "1:Floor 2:Goods 3:Supplies 4:Ledger ?:Help"
+
+test "the header shows money in millions if it has no room for it beside the word paused" {
+  (columns, day, money, shown) = each(
+    (80, 6151, 4_262_617, "$4,262,617"),
+    (80, 48_151, 9_999_999, "$9,999,999"),
+    (80, 48_151, 33_889_563, "$33.8M"),
+    (81, 48_151, 33_889_563, "$33,889,563"),
+    (120, 48_151, 33_889_563, "$33,889,563"),
+    (80, 9_999_999, 9_999_999_999, "$9999.9M"),
+  )
+  var player = Player.with_figures(day, money)
+  player.session.resize((columns, 24))
+  expect player.top_line("") == "{tabs} {shown} day {day} 00:00 1×"
+  expect player.top_line(" ") == "{tabs} {shown} day {day} 00:00 paused"
+  expect player.state.shop.books.money == money
+}
+
+test "the goods page shortens its tallies from a million up" {
+  (count, shown) = each((999_999, "999999"), (1_000_000, "1.0M"), (1_080_146, "1.0M"))
+  var player = Player.with_figures(1, 0, Tally { sold: count, scrapped: count })
+  expect squeezed(player.press("2")).contains("│ clock arbor 24 µm 14 $180 {shown} {shown} ?")
 }
