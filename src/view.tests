@@ -356,3 +356,47 @@ test "the goods page shortens its tallies from a million up" {
   var player = Player.with_figures(1, 0, Tally { sold: count, scrapped: count })
   expect squeezed(player.press("2")).contains("│ clock arbor 24 µm 14 $180 {shown} {shown} ?")
 }
+
+// The least and the greatest number of each length, since it's the length that decides what fits.
+fn figures_up_to(digits: Size) -> List<Int> {
+  List.filled_by(digits, zeros => 10.pow(zeros)).flat_map(least => [least, 10 * least - 1])
+}
+
+// Whether this is the number in millions, rounded down to one decimal.
+fn is_in_millions(shown: Str, number: Size) -> Bool {
+  (whole, some(rest)) = shown.cut('.') else return false
+  tenths = (whole + rest.trim_suffix("M")).to_int() else return false
+  rest.size == 2 and rest.ends_with("M") and 0 <= number - tenths * 100_000 < 100_000
+}
+
+test "the whole header shows, with the money in full wherever that fits" {
+  (day, money, columns) = (each(figures_up_to(7)), each(figures_up_to(10)), each(80..=86))
+  var player = Player.with_figures(day, money)
+  player.session.resize((columns, 24))
+  running = player.top_line("ff")
+  shown = running.cut('$').1?.cut(' ').0 else panic("there's no money")
+  expect running == "{tabs} ${shown} day {day} 00:00 16×"
+  expect player.top_line(" ") == "{tabs} ${shown} day {day} 00:00 paused"
+
+  in_full = " {tabs}  ${money.with_commas()}  day {day} 00:00 paused "
+  expect if in_full.size <= columns {
+    shown == money.with_commas()
+  } else {
+    is_in_millions(shown, money)
+  }
+}
+
+// By day 9999999, three machines that only made hinges would have made 180 million.
+test "every figure on the goods page stands apart, and is right" {
+  tally = Tally { sold: each(figures_up_to(9)), scrapped: each(figures_up_to(9)) }
+  var player = Player.with_figures(1, 0, tally)
+  screen = squeezed(player.press("2"))
+  for good in Good.all {
+    terms = "{good.title} {good.tolerance} µm {good.hours} ${good.price} "
+    (_, some(rest)) = screen.cut_text(terms) else panic("the terms don't stand apart in {screen}")
+    for at, count in [tally.sold, tally.scrapped] {
+      shown = rest.words().get(at) else panic("a tally is missing")
+      expect if count < 1_000_000 { shown == "{count}" } else { is_in_millions(shown, count) }
+    }
+  }
+}
