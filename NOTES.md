@@ -1,7 +1,7 @@
 # Notes
 
 ## Open questions
-None.
+- **Should a screen that's under 80 columns show small sums in millions?** It does, by the header's rule below, so $31,565 can show as "$0.0M". Only a sum under $1,000 stays in full, since it would get no shorter.
 
 ## Rules that must always hold
 1. A job only goes to a machine whose last inspection says it can meet the tolerance.
@@ -27,6 +27,8 @@ None.
 - Errors run from 1 to 2,000 µm, where a machine is as loose as it can get.
 - Clock parts beyond the twelve that a clock needs count toward later clocks. The game has no end.
 - The foreman mentions a stopped good only if it's the best-paid one that its machine could make, and after his more pressing advice.
+- Money is shown in full where the header has room for it beside the word "paused", whether or not the game is paused. Otherwise it's in millions, rounded down to one decimal, as "$33.8M". So are Sold and Scrap from 1,000,000 up. Only what's shown is rounded.
+- At 80 columns the whole header shows up to day 9999999 and $9999.9M.
 - A shop is saved only if the player names a folder for it. No time passes while it's closed.
 - A damaged save is refused and left alone, and so is a shop that another run has open. If a save fails, the screen says "Not saved" until one works, and the game goes on.
 - In a game with a folder, `q` saves and leaves, on any page or notice. If that save fails, it asks, and gives the reason and the day and hour of the last good save, or says that there's been none. A shop that was just opened counts as saved at the hour that it opened at.

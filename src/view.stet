@@ -45,12 +45,27 @@ fn header(state: App) {
     }
 
     ui.label("?:Help")
+    ui.with_size(height: :fixed(1), (columns, _) => status(state, columns))
+  })
+}
+
+fn status(state: App, columns: Size) {
+  date = widgets.date(state.shop.hour)
+
+  // Room is always kept for "paused", so that pausing doesn't change how the money is shown.
+  room = columns - " $  {date} paused".size
+  ui.row(gap: 1, () => {
     ui.spacer()
-    ui.label("${state.shop.books.money.with_commas()} ", style: widgets.good)
-    ui.label(widgets.date(state.shop.hour))
+    ui.label("${amount(state.shop.books.money, room)} ", style: widgets.good)
+    ui.label(date)
     ui.label(
       if state.is_paused { "paused" } else { " {state.speed.factor}×" },
       style: widgets.warning,
     )
   })
+}
+
+fn amount(money: Size, room: Int) -> Text {
+  (in_full, shortened) = (money.with_commas(), widgets.millions(money))
+  if in_full.size <= max(room, shortened.size) { in_full } else { shortened }
 }

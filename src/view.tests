@@ -351,6 +351,13 @@ test "the header shows money in millions if it has no room for it beside the wor
   expect player.state.shop.books.money == money
 }
 
+test "a narrow screen doesn't put money in millions if that would be no shorter" {
+  (money, shown) = each((999, "$999"), (999_999, "$0.9M"))
+  var player = Player.with_figures(1, money)
+  player.session.resize((64, 24))
+  expect player.top_line("").starts_with("{tabs} {shown} day 1")
+}
+
 test "the goods page shortens its tallies from a million up" {
   (count, shown) = each((999_999, "999999"), (1_000_000, "1.0M"), (1_080_146, "1.0M"))
   var player = Player.with_figures(1, 0, Tally { sold: count, scrapped: count })

@@ -35,5 +35,9 @@ pub fn step(position: Int, count: Size, back: Key, forward: Key) -> Int {
 
 pub fn date(hour: Size) -> Text { "day {hour / 24 + 1} {(hour % 24).zero_pad(2)}:00" }
 
+// Rounds down to one decimal.
+pub fn millions(number: Size) -> Text { "{number / 1_000_000}.{number / 100_000 % 10}M" }
+
+expect millions(1_080_146) == "1.0M" and millions(33_889_563) == "33.8M"
 expect date(0) == "day 1 00:00" and date(47) == "day 2 23:00"
 expect bar(1, 2, 4) == "██░░"

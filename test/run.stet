@@ -63,5 +63,5 @@ fn leave_overnight() {
 fn main() {
   play([("", "carry on"), ("\r+++a\x1b[A\x1b[A------a\x1b[A---a", "12 h"), ("ff", "Fitted")])
   leave_overnight()
-  play([("", "Clock no."), (" 4", "Made by these")])
+  play([("", "Clock no."), (" ", ":00 paused"), ("4", "Made by these")])
 }

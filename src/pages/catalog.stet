@@ -35,14 +35,18 @@ fn good_row(state: App, good: Good) {
       "{good.tolerance} µm",
       "{good.hours}",
       "${good.price}",
-      "{tally.sold}",
-      "{tally.scrapped}",
+      pieces(tally.sold),
+      pieces(tally.scrapped),
     ])
     for tool in Tool.all {
       (word, style) = status(state.shop.station(tool), good)
       cell(word, Style { ..style, reverse: tool == state.tool and good == state.good })
     }
   })
+}
+
+fn pieces(count: Size) -> Text {
+  if count < 1_000_000 { "{count}" } else { widgets.millions(count) }
 }
 
 fn figures(title: Str, values: [Text; 5]) {
