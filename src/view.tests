@@ -407,3 +407,27 @@ test "every figure on the goods page stands apart, and is right" {
     }
   }
 }
+
+fn Player.on_opening_help() -> Player {
+  var player = Player()
+  player.state.dialog = :help
+  _ = player.press("")
+  player
+}
+
+test "the help says to press Enter first, and all of it shows at 80 by 24" {
+  var player = Player.on_opening_help()
+  shown = player.help_text()
+  expect shown.starts_with("Climb from rough hinges") and shown.contains("To begin, press Enter")
+  expect shown.ends_with("? brings this back. enter carry on") and not shown.contains("…")
+  _ = player.press("\r++a")
+  expect player.state.dialog is none and player.state.shop.bench().passes == [5, 5, 5]
+}
+
+// Returns the words inside the help's box, which is as wide as the screen.
+fn Player.help_text(edit self) -> Text {
+  screen = @press("")
+  (_, some(below_title)) = screen.cut_text("Runs Itself") else panic("the help isn't open")
+  (_, some(inside)) = below_title.cut('\n') else panic("it has no first line")
+  squeezed(inside.cut_text("╰").0.replace("│", ""))
+}
