@@ -431,3 +431,22 @@ fn Player.help_text(edit self) -> Text {
   (_, some(inside)) = below_title.cut('\n') else panic("it has no first line")
   squeezed(inside.cut_text("╰").0.replace("│", ""))
 }
+
+// This goes by the help's own words, so it holds any new wording to what it promises.
+test "the keys that the help says to begin with do what it says, in the order that it names them" {
+  var player = Player.on_opening_help(), last_key = ""
+  shown = player.help_text()
+  (_, some(advice)) = shown.cut_text("To begin,") else panic("it doesn't say how to begin")
+  for word in advice.cut('.').0.replace(",", "").words() {
+    last_key = match word {
+      "Enter" => "\r"
+      "twice" => last_key
+      _ if word.size == 1 and word.to_int() is none => word
+      else => continue
+    }
+
+    _ = player.press(last_key)
+  }
+
+  expect player.state.shop.bench().passes == [5, 5, 5] and player.state.dialog is none
+}
