@@ -15,7 +15,7 @@ const help = """
   • A job goes only to a machine whose last inspection says it can meet
     the tolerance. If that's out of date, you get scrap.
 
-  To begin, press + twice for 5 hand passes, and a to set all three machines. Keys 1 to 4 change the page, and ? brings this back.
+  To begin, press Enter, then + twice for 5 hand passes, and a to set all three machines. Keys 1 to 4 change the page, and ? brings this back.
   """
 
 const no_folder =
