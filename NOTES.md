@@ -1,6 +1,7 @@
 # Notes
 
 ## Open questions
+- **With no folder, do orders given before the shop's first hour count as play?** They don't, so `q` still leaves at once at day 1 00:00, even if orders were set while paused.
 - **Should a screen that's under 80 columns show small sums in millions?** It does, by the header's rule below, so $31,565 can show as "$0.0M". Only a sum under $1,000 stays in full, since it would get no shorter.
 
 ## Rules that must always hold
@@ -34,6 +35,6 @@
 - In a game with a folder, `q` saves and leaves, on any page or notice. If that save fails, it asks, and gives the reason and the day and hour of the last good save, or says that there's been none. A shop that was just opened counts as saved at the hour that it opened at.
 - The shop waits while that question is open, and an autosave that works closes it. `n` or Escape goes back to the page, and not to a notice that was over it. `y` tries once more, and exits with 0 if it saved, or else with the reason and 1.
 - Ctrl-C, a signal and a closed terminal try one last save, and never ask.
-- In a game with no folder, `q` asks once the shop's first hour has passed. Until then there's no play to lose.
+- In a game with no folder, `q` asks once the shop's first hour has passed.
 - A game keeps to the folder that it opened, even if that's renamed. If it's removed, that game can't be saved again. The folder may be a link, but the save in it may not.
 - A shop that an earlier build saved still opens, as it was.
