@@ -331,6 +331,7 @@ test "wherever q is pressed, it leaves with all the play saved, or it asks" (
   is_new: Bool,
   steps: Steps,
 ) with scenarios {
+  set_time_limit(120s)
   scenarios.run(main, autostart: false, () => {
     game = if is_new { start_command("shop", has_terminal: true) } else { start_at_day_11() }
     press(game, "", "q quit")
