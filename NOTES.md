@@ -1,8 +1,8 @@
 # Notes
 
 ## Open questions
-- **With no folder, do orders given before the shop's first hour count as play?** They don't, so `q` still leaves at once at day 1 00:00, even if orders were set while paused.
-- **Should a screen that's under 80 columns show small sums in millions?** It does, by the header's rule below, so $31,565 can show as "$0.0M". Only a sum under $1,000 stays in full, since it would get no shorter.
+- **Should `x` work on every page, or only on Clocks?** It works on every page, since the Floor shows the commission too, and it always asks first.
+- **Should the foreman ask for "Replace at wear" to go back up after a commission?** He doesn't. During one he may ask for 1 µm, and a shop that's left there afterwards earns less.
 
 ## Rules that must always hold
 1. A job only goes to a machine whose last inspection says it can meet the tolerance.
@@ -14,10 +14,13 @@
 7. However far my shop has drifted, I can bring it back.
 8. `q` never loses any of my play without asking me first.
 9. Asking to quit and then staying changes nothing in my shop.
+10. A fee is paid once, and exactly when 36 pieces made for that commission, twelve of each, are within its tolerance by its deadline, unless I gave it up.
+11. Every good clock part counts toward exactly one clock, finished or still to come.
+12. A delivered clock's record is never changed or lost.
 
 ## Other rules
 - Screws, bearings and clock parts each get a permanent record. Other goods, such as hinges, are only counted.
-- A free machine fits a finished part first, then has any inspection that's due, then cuts a replacement, and only then makes goods. Nothing interrupts a job, and a job keeps the tolerance that it started with.
+- A free machine fits a finished part first, then has any inspection that's due, then cuts a replacement, then a piece for the commission, and only then makes goods. Nothing interrupts a job, and a job keeps the tolerance that it started with.
 - Fitting a part voids the last inspection, so the machine is inspected before its next job.
 - A replacement waits for whichever other machine has the better reading. Ties go to the lathe, and then the drill.
 - Replacements cost only time. A finished one is always fitted, even if it's worse than the old one or unseen wear put it over its tolerance, since that's how a shop drifts.
@@ -27,14 +30,25 @@
 - A piece has the error that its machine has as the job ends. An error equal to the tolerance passes.
 - Errors run from 1 to 2,000 µm, where a machine is as loose as it can get.
 - Clock parts beyond the twelve that a clock needs count toward later clocks. The game has no end.
-- The foreman mentions a stopped good only if it's the best-paid one that its machine could make, and after his more pressing advice.
-- Money is shown in full where the header has room for it beside the word "paused", whether or not the game is paused. Otherwise it's in millions, rounded down to one decimal, as "$33.8M". So are Sold and Scrap from 1,000,000 up. Only what's shown is rounded.
+- A commission needs a first clock, its outlay and no other commission open. The Clocks page gives the first of those that's missing, in the order clock, open commission, money. The outlay is never returned, and the days run from the hour that it's taken.
+- A machine that's short of its twelve cuts a piece for the commission if its last inspection meets that tolerance, even with its orders stopped. The job takes the usual 14 hours. A good piece earns the usual $180, counts as Sold and is set aside, and any other is scrap, even within 24 µm.
+- Only a job that was started for a commission counts toward it, and not one that was started for an earlier one of the same kind. Pieces that are set aside or delivered don't count toward ordinary clocks.
+- The fee is paid in the hour that the 36th piece is finished, up to and including the deadline's hour. Otherwise the commission lapses in that hour, before new jobs start. Giving it up is a lapse too. A delivery and a lapse make the news.
+- After a lapse its pieces count toward ordinary clocks. A job that's still under way keeps its tolerance, and its piece, if good, goes the same way.
+- `x` asks before it gives up a commission, and the shop waits. `y` gives it up, `n` or Escape keeps it, and `q` does what it does on a notice.
+- The Clocks page lists the clocks that were delivered on commission, newest first, and not ordinary ones. The Ledger names such a clock by its kind and the hour of its delivery.
+- The foreman says to press `r` for a machine that's short of its twelve, reads over the commission's tolerance and has no replacement coming, as urgently as for one that can't make hinges.
+- He mentions a stopped good only if no commission is open and it's the best-paid one that its machine could make, and after his more pressing advice.
+- With no commission open, he never asks for a "Replace at wear" under 3 µm.
+- Scrap with no other news in between is one line, from whichever machines, with the count and the latest piece. The shop remembers 200 items of news, so that's the most that it counts.
+- Money is shown in full where the header has room for it beside the word "paused", whether or not the game is paused. Otherwise it's in millions, rounded down to one decimal, as "$33.8M". So are Sold and Scrap from 1,000,000 up. Only what's shown is rounded. Under 80 columns that can show a small sum in millions, though one under $1,000 stays in full.
+- The header shortens the pages' names before it shortens the money.
 - At 80 columns the whole header shows up to day 9999999 and $9999.9M.
 - A shop is saved only if the player names a folder for it. No time passes while it's closed.
 - A damaged save is refused and left alone, and so is a shop that another run has open. If a save fails, the screen says "Not saved" until one works, and the game goes on.
 - In a game with a folder, `q` saves and leaves, on any page or notice. If that save fails, it asks, and gives the reason and the day and hour of the last good save, or says that there's been none. A shop that was just opened counts as saved at the hour that it opened at.
 - The shop waits while that question is open, and an autosave that works closes it. `n` or Escape goes back to the page, and not to a notice that was over it. `y` tries once more, and exits with 0 if it saved, or else with the reason and 1.
 - Ctrl-C, a signal and a closed terminal try one last save, and never ask.
-- In a game with no folder, `q` asks once the shop's first hour has passed.
+- In a game with no folder, `q` asks once the shop's first hour has passed. Orders that are given before then aren't play.
 - A game keeps to the folder that it opened, even if that's renamed. If it's removed, that game can't be saved again. The folder may be a link, but the save in it may not.
 - A shop that an earlier build saved still opens, as it was.
