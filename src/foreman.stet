@@ -11,6 +11,9 @@ pub const advised_passes = 5
 
 const advised_interval = 24
 
+// Below this, the time that goes on new parts costs more than the scrap that it saves.
+const least_paying_wear_limit = 3
+
 pub type Advice =
   | finish_more(Tool)
   | loosen_tolerance(Tool)
@@ -84,7 +87,8 @@ fn upkeep_advice(workshop: Shop, tool: Tool) -> Advice? {
       and maker == tool
   )
   if has_new_scrap and interval > advised_interval { return :inspect_sooner(tool) }
-  if station.orders.wear_limit > (try reading) / 10 + 1 { :replace_sooner(tool) } else { none }
+  advised_limit = max((try reading) / 10 + 1, least_paying_wear_limit)
+  if station.orders.wear_limit > advised_limit { :replace_sooner(tool) } else { none }
 }
 
 // The best-paid good that a machine may take, if that's stopped.

@@ -110,3 +110,9 @@ test "the foreman doesn't condemn a machine that has just been given new parts" 
   for _ in 0..5 { workshop.run_hour() }
   expect workshop.station(:grinder).readings.last_items(2) == [568, 344]
 }
+
+test "he asks for a wear limit as low as 3, and no lower" {
+  reading = each(8..=39)
+  expect advice(shop.with_readings(reading, wear_limit: 5)) == :replace_sooner(:lathe)
+  expect advice(shop.with_readings(reading, wear_limit: each(1, 2, 3))) is none
+}
