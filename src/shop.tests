@@ -455,3 +455,11 @@ pub fn with_readings(error: Microns, wear_limit: Size = 3) -> Shop {
   for tool in Tool.all { shop.set_reading(tool, error) }
   shop
 }
+
+// Adds an item of news for each hour that passes, in which nothing else happens.
+pub fn add_news(edit shop: Shop, events: [Event]) {
+  for event in events {
+    shop.hour += 1
+    shop.report(event)
+  }
+}

@@ -4,7 +4,7 @@ import ./goods { Good }
 import ./machine { Place }
 import ./orders { Dial, Orders }
 import ./parts { Slot, Tool }
-import ./shop { Shop }
+import ./shop { Event, Shop }
 import ./upgrades { Levels }
 
 // Runs the view with no terminal.
@@ -225,7 +225,7 @@ test "the floor shows each machine's own work and orders, and the newest news fi
     "│ Cut within 500 µm ││ Cut within 750 µm ││ Cut within 500 µm │",
     "│ Hand passes 4 ││ Hand passes 3 ││ Hand passes 3 │",
     "Fitted lathe bearing #11: 302 → 122 µm, generation 3. day 12 08:00 Scrap",
-    "Scrap from the lathe: a cart axle at 263 µm, over 260.",
+    "Scrap ×3, last: lathe's cart axle at 263 µm, over 260.",
   ] {
     expect screen.contains(text)
   }
@@ -449,4 +449,44 @@ test "the keys that the help says to begin with do what it says, in the order th
   }
 
   expect player.state.shop.bench().passes == [5, 5, 5] and player.state.dialog is none
+}
+
+// Returns the Floor's two lines of news.
+fn Player.news(edit self) -> List<Text> { @press("1").lines()[21..23].map(line => squeezed(line)) }
+
+const fitted_part = Event.fitted(Place { tool: :drill, slot: :screw }, 2)
+const scrapped_axle = Event.scrapped(:lathe, :axle, 263)
+const scrapped_hinge = Event.scrapped(:grinder, :hinge, 501)
+
+test "consecutive scrap is one line, with a count and the latest piece" {
+  var player = Player()
+  shop.add_news(edit player.state.shop, [
+    scrapped_axle,
+    fitted_part,
+    scrapped_axle,
+    scrapped_hinge,
+    scrapped_axle,
+    scrapped_hinge,
+  ])
+  expect player.news() == [
+    "day 1 06:00 Scrap ×4, last: grinder's rough hinge at 501 µm, over 500.",
+    "day 1 02:00 Fitted drill screw #2: 180 → 180 µm, generation 0.",
+  ]
+}
+
+test "other news ends a run of scrap, and is never counted itself" {
+  var player = Player()
+  shop.add_news(edit player.state.shop, [scrapped_hinge, scrapped_axle, fitted_part])
+  expect player.news()[1] == "day 1 02:00 Scrap ×2, last: lathe's cart axle at 263 µm, over 260."
+  shop.add_news(edit player.state.shop, [fitted_part])
+  expect player.news().all(line => line.contains("Fitted"))
+  shop.add_news(edit player.state.shop, [scrapped_axle])
+  expect player.news()[0] == "day 1 05:00 Scrap from the lathe: a cart axle at 263 µm, over 260."
+}
+
+test "the longest line of scrap fits beside the longest date" {
+  var player = Player.with_figures(9_999_000, 0)
+  shop.add_news(edit player.state.shop, List.filled(200, scrapped_hinge))
+  expect player.news()
+    == ["day 9999008 08:00 Scrap ×200, last: grinder's rough hinge at 501 µm, over 500.", ""]
 }

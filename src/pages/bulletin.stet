@@ -5,7 +5,7 @@ import ../books { pieces_per_clock }
 import ../foreman { Advice }
 import ../goods { Good }
 import ../ledger { Ledger }
-import ../shop { Event, Shop }
+import ../shop { Event, News, Shop }
 import ../upgrades
 import ../widgets
 
@@ -15,14 +15,24 @@ pub fn show(workshop: Shop) {
     ui.label(" Foreman: {words(advice)}", style: widgets.warning)
   }
 
-  ui.canvas(
-    (edit frame) => for row, item in workshop.news.last_items(frame.rows).reversed() {
+  ui.canvas((edit frame) => {
+    var unshown = workshop.news[..]
+    for row in 0..frame.rows {
+      item = unshown.last() else break
+      count = items_on_last_line(unshown)
       date = widgets.date(item.hour)
-      (text, style) = headline(workshop.ledger, item.event)
+      (text, style) = headline(workshop.ledger, item.event, count)
       frame.put(1, row, date, widgets.muted)
       frame.put(date.size + 3, row, text, style)
+      unshown = unshown[..unshown.size - count]
     }
-  )
+  })
+}
+
+// Consecutive scrap shares a line, so that it doesn't crowd out the other news.
+fn items_on_last_line(news: [News]) -> Size {
+  last_other = news.find_last_where(item => item.event is not :scrapped(_, _, _)) else -1
+  max(news.size - 1 - last_other, 1)
 }
 
 fn goal(workshop: Shop) -> Text {
@@ -54,13 +64,19 @@ fn words(advice: Advice) -> Text {
   }
 }
 
-fn headline(records: Ledger, event: Event) -> (Text, Style) {
+// `count` is how many items of news the line stands for, of which `event` is the latest.
+fn headline(records: Ledger, event: Event, count: Size) -> (Text, Style) {
   match event {
     :first_sale(good) => ("Sold our first {good.title}, for ${good.price}!", widgets.good)
-    :scrapped(tool, good, error) => (
-      "Scrap from the {tool.name}: a {good.title} at {error} µm, over {good.tolerance}.",
-      widgets.bad,
-    )
+    :scrapped(tool, good, error) => {
+      source = if count == 1 {
+        "Scrap from the {tool.name}: a"
+      } else {
+        "Scrap ×{count}, last: {tool.name}'s"
+      }
+
+      ("{source} {good.title} at {error} µm, over {good.tolerance}.", widgets.bad)
+    }
     :knock(place) => ("Clunk! The {place.tool.name}'s {place.slot.name} took a knock.", widgets.bad)
     :fitted(place, serial) => {
       part = records.parts[serial]
