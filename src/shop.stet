@@ -5,6 +5,7 @@ part rules
 import bytes { Bytes }
 import random
 import ./books { Books }
+import ./commissions { Commissions, Design }
 import ./goods { Good }
 import ./ledger { Kind, Ledger, Maker, Part }
 import ./machine { Job, Machine, Place }
@@ -34,8 +35,12 @@ pub type Event =
   | fitted(Place, Serial)
   | bought(Upgrade, Level)
   | clock(Size)
+  | lapsed(Design)
 
 pub data News { hour: Size, event: Event }
+
+// Why a commission can't be taken.
+pub type Refusal = no_first_clock | already_open | too_dear
 
 pub type Shop {
   pub readonly hour: Size = 0,
@@ -46,6 +51,7 @@ pub type Shop {
   pub readonly levels: Levels = Levels {},
   pub readonly news: List<News> = [],
   rng: random.Rng,
+  pub readonly commissions: Commissions = Commissions(),
 }
   claim every i in 0..3 { Int(@stations[i].machine.tool) == i }
   // Each machine's parts are the ones in the ledger, and it made neither of them.
@@ -69,8 +75,8 @@ pub type Shop {
   }
   // Parts are only made and finished as the shop runs.
   claim every pub method except [run_hour] { identical(@ledger, old @ledger) }
-  // Money only comes from work, and only goes on supplies.
-  claim every pub method except [run_hour, buy] { identical(@books, old @books) }
+  // Money only comes from work, and only goes on supplies and outlays.
+  claim every pub method except [run_hour, buy, take_commission] { identical(@books, old @books) }
 
 pub Shop is Bytes { is_saved = true }
 
@@ -144,6 +150,26 @@ pub fn Shop.buy(edit self, upgrade: Upgrade) {
   @report(:bought(upgrade, level))
 }
 
+pub fn Shop.refusal(self, design: Design) -> Refusal? {
+  if @books.clocks() == 0 { return :no_first_clock }
+  if @commissions.open is not none { return :already_open }
+  if design.outlay > @books.money { :too_dear } else { none }
+}
+
+pub fn Shop.take_commission(edit self, design: Design) {
+  require @refusal(design) is none
+
+  @books.pay(design.outlay)
+  @commissions.begin(design, @hour)
+}
+
+// Ends the open commission with no fee.
+pub fn Shop.give_up(edit self) {
+  open = @commissions.open else panic("no commission is open")
+  @commissions.lapse()
+  @report(:lapsed(open.commission.design))
+}
+
 pub fn Shop.run_hour(edit self) {
   // Every piece that's within tolerance is paid for, and no scrap is. `worked` is the shop as its
   // jobs end, since a machine may then be given a new part in the same hour.
@@ -167,6 +193,7 @@ pub fn Shop.run_hour(edit self) {
   @hour += 1
   @run_machines()
   @run_bench()
+  @settle_commission()
   for tool in Tool.all {
     if @station(tool).machine.activity is :idle { @assign(tool) }
   }
@@ -209,6 +236,11 @@ fn Shop.run_bench(edit self) {
         and spare.stage.part() != station.machine.real_parts().bearing.serial
     }
   }
+}
+
+fn Shop.settle_commission(edit self) {
+  open = @commissions.open else return
+  if @hour >= open.deadline { @give_up() }
 }
 
 fn Shop.wear(edit self, tool: Tool) {

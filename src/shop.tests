@@ -1,3 +1,4 @@
+import ./books { Tally }
 import ./model { Model }
 
 fn Shop.run_for(edit self, hours: Size) {
@@ -462,4 +463,70 @@ pub fn add_news(edit shop: Shop, events: [Event]) {
     shop.hour += 1
     shop.report(event)
   }
+}
+
+// The shop that the cases for commissions start from, on day 131 00:00.
+pub fn on_day_131() -> Shop {
+  var shop = Shop(1)
+  shop.set_all(:inspection_interval, 24)
+  shop.set_all(:wear_limit, 3)
+  shop.set_all(:passes, 5)
+  for _ in 0..130 {
+    shop.run_for(24)
+    for upgrade in Upgrade.all {
+      if shop.can_buy(upgrade) { shop.buy(upgrade) }
+    }
+  }
+
+  shop
+}
+
+fn Shop.sold(self) -> List<Size> {
+  [Good.arbor, :wheel, :pinion][..].map(good => @books.tally(good).sold)
+}
+
+test "good orders make three clocks by day 131" {
+  shop = on_day_131()
+  expect shop.books.money == 29_355 and shop.books.clocks() == 3 and shop.sold() == [52, 47, 50]
+}
+
+// A shop that has sold 20 of each clock part, and so has one clock, and has this much money.
+pub fn with_a_clock(money: Size, reading: Microns = 8, wear_limit: Size = 3) -> Shop {
+  Shop {
+    ..with_readings(reading, wear_limit),
+    books: books.with_figures(money, Tally { sold: 20 }),
+  }
+}
+
+test "a commission needs a first clock" {
+  shop = with_figures(0, books.with_figures(1_000_000, Tally { sold: 11 }))
+  expect shop.refusal(each(Design.all)) == :no_first_clock
+}
+
+test "a commission takes its outlay, and lapses when its days are up" {
+  (design, outlay, days) = each(
+    (Design.mantel, 2000, 16),
+    (Design.longcase, 6000, 18),
+    (Design.regulator, 20_000, 22),
+    (Design.chronometer, 75_000, 40),
+  )
+  expect with_a_clock(outlay - 1).refusal(design) == :too_dear
+
+  // These machines are too loose to make anything.
+  var shop = with_a_clock(outlay, reading: 600)
+  shop.run_for(5)
+  shop.take_commission(design)
+  shop.run_for(24 * days - 1)
+  expect Design.all.all(other => shop.refusal(other) == :already_open)
+  shop.run_hour()
+  expect shop.commissions.open is none and shop.books.money == 0
+  expect shop.news == [News { hour: 5 + 24 * days, event: :lapsed(design) }]
+}
+
+test "giving up is a lapse, and the outlay isn't returned" {
+  var shop = with_a_clock(10_000)
+  shop.take_commission(:longcase)
+  shop.give_up()
+  expect shop.books.money == 4000 and shop.news.last()?.event == :lapsed(:longcase)
+  expect shop.refusal(:mantel) is none
 }
