@@ -53,9 +53,9 @@ pub data App {
 pub fn App.is_running(self) -> Bool { not @is_paused and @dialog is none | some(:first_clock(_)) }
 
 pub fn App.run_hour(edit self) {
-  had_clock = @shop.books.clocks() > 0
+  had_clock = @shop.clocks() > 0
   @shop.run_hour()
-  if not had_clock and @shop.books.clocks() > 0 { @dialog = :first_clock(@shop.hour) }
+  if not had_clock and @shop.clocks() > 0 { @dialog = :first_clock(@shop.hour) }
 }
 
 pub fn App.open(edit self, page: Page) {

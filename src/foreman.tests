@@ -16,7 +16,7 @@ fn advice_makes_a_clock(edit workshop: Shop, days: Size) -> Bool {
   for _ in 0..24 * days {
     workshop.run_hour()
     if advice(workshop) is some(given) { follow(edit workshop, given) }
-    if workshop.books.clocks() > 0 { return true }
+    if workshop.clocks() > 0 { return true }
   }
 
   false

@@ -27,6 +27,15 @@ pub table suits(good: Good, tool: Tool) -> Bool {
 
 pub fn Good.is_clock_part(self) -> Bool { self is :arbor | :wheel | :pinion }
 
+// A clock takes this many of each clock part.
+pub const pieces_per_clock = 12
+
+pub table clock_part(tool: Tool) -> Good {
+  :lathe   => :arbor
+  :drill   => :wheel
+  :grinder => :pinion
+}
+
 test "every good has a machine, and finer work pays more by the hour" {
   good = each(Good.all)
   expect Tool.all.any(tool => suits(good, tool))

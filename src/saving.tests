@@ -104,7 +104,7 @@ test "an earlier build's shop keeps the wear that no inspection had seen" {
 
 test "an earlier build's clockmaker opens as it was" {
   workshop = opened(clockmaker_save)
-  expect workshop.hour == 2615 and workshop.books.money == 31_565 and workshop.books.clocks() == 3
+  expect workshop.hour == 2615 and workshop.books.money == 31_565 and workshop.clocks() == 3
   expect workshop.levels == Levels { hands: 1, abrasive: 3, oil: 2 }
   expect Good.all.map(good => workshop.books.tally(good).sold)
     == [132, 79, 50, 71, 85, 119, 60, 45, 50]

@@ -6,7 +6,7 @@ import bytes { Bytes }
 import random
 import ./books { Books }
 import ./commissions { Commissions, Design }
-import ./goods { Good }
+import ./goods { Good, pieces_per_clock }
 import ./ledger { Kind, Ledger, Maker, Part }
 import ./machine { Job, Machine, Place }
 import ./orders { Dial, Direction, Orders }
@@ -150,8 +150,17 @@ pub fn Shop.buy(edit self, upgrade: Upgrade) {
   @report(:bought(upgrade, level))
 }
 
+// How many good clock parts a machine has made that count toward ordinary clocks.
+pub fn Shop.ordinary_pieces(self, tool: Tool) -> Size { @books.tally(goods.clock_part(tool)).sold }
+
+// How many ordinary clocks the shop has finished.
+pub fn Shop.clocks(self) -> Size {
+  min(@ordinary_pieces(:lathe), min(@ordinary_pieces(:drill), @ordinary_pieces(:grinder)))
+    / pieces_per_clock
+}
+
 pub fn Shop.refusal(self, design: Design) -> Refusal? {
-  if @books.clocks() == 0 { return :no_first_clock }
+  if @clocks() == 0 { return :no_first_clock }
   if @commissions.open is not none { return :already_open }
   if design.outlay > @books.money { :too_dear } else { none }
 }
@@ -296,11 +305,14 @@ fn Shop.review_inspection(edit self, tool: Tool, found: Setup) {
 fn Shop.deliver(edit self, good: Good, maker: Maker) {
   if good.is_clock_part() { _ = @ledger.record(:clock_part(good), :cut(maker)) }
 
-  clocks_before = @books.clocks()
+  clocks_before = @clocks()
   error = maker.setup.error()
-  if not @books.deliver(good, error) { return @report(:scrapped(maker.tool, good, error)) }
+  if not @books.deliver(good, error, good.tolerance) {
+    return @report(:scrapped(maker.tool, good, error))
+  }
+
   if @books.tally(good).sold == 1 { @report(:first_sale(good)) }
-  if @books.clocks() > clocks_before { @report(:clock(@books.clocks())) }
+  if @clocks() > clocks_before { @report(:clock(@clocks())) }
 }
 
 // Finds an idle machine something to do. Upkeep comes before goods.

@@ -153,7 +153,7 @@ fn well_run(seed: Int, inspection_interval: Size) -> Shop {
 
 test "good orders reach a clock, and each clock part is in the ledger" {
   shop = well_run(each(0..5), 24)
-  expect shop.books.clocks() > 0
+  expect shop.clocks() > 0
   for good in Good.all.filter(good => good.is_clock_part()) {
     tally = shop.books.tally(good)
     recorded = shop.ledger.parts.count(part => part.kind == :clock_part(good))
@@ -216,15 +216,26 @@ test "an inspection orders a part at the wear limit, and not a micron short of i
 
 test "an upgrade can be bought with exactly its price, and the best has no next" {
   var shop = Shop(1)
-  for _ in 0..49 { _ = shop.books.deliver(:hinge, 1) }
+  for _ in 0..49 { _ = shop.books.deliver(:hinge, 1, 500) }
   expect not shop.can_buy(:oil)
-  _ = shop.books.deliver(:hinge, 1)
+  _ = shop.books.deliver(:hinge, 1, 500)
   shop.buy(:oil)
   expect shop.books.money == 0 and shop.levels == Levels { oil: 1 }
 
-  for _ in 0..100 { _ = shop.books.deliver(:arbor, 1) }
+  for _ in 0..100 { _ = shop.books.deliver(:arbor, 1, 24) }
   for _ in 0..2 { shop.buy(:oil) }
   expect shop.books.money == 13_000 and not shop.can_buy(:oil)
+}
+
+test "a clock takes twelve good pieces of each kind" {
+  var shop = Shop(1)
+  for _ in 0..12 {
+    expect shop.books.deliver(:arbor, 24, 24) and shop.books.deliver(:wheel, 24, 24)
+  }
+
+  for error in 14..=25 { _ = shop.books.deliver(:pinion, error, 24) }
+  expect shop.clocks() == 0
+  expect shop.books.deliver(:pinion, 24, 24) and shop.clocks() == 1
 }
 
 data Wear { microns: Size, knocks: List<Int> }
@@ -351,7 +362,7 @@ test "it agrees all the way to clocks, with a player who meddles" {
     }
   }
 
-  expect twins.shop.books.clocks() > 1 and twins.shop.station(:lathe).readings.size > 150
+  expect twins.shop.clocks() > 1 and twins.shop.station(:lathe).readings.size > 150
 }
 
 test "it agrees all the way to ruin" {
@@ -487,7 +498,7 @@ fn Shop.sold(self) -> List<Size> {
 
 test "good orders make three clocks by day 131" {
   shop = on_day_131()
-  expect shop.books.money == 29_355 and shop.books.clocks() == 3 and shop.sold() == [52, 47, 50]
+  expect shop.books.money == 29_355 and shop.clocks() == 3 and shop.sold() == [52, 47, 50]
 }
 
 // A shop that has sold 20 of each clock part, and so has one clock, and has this much money.

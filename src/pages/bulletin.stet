@@ -1,10 +1,10 @@
 // What's under the machines: the next goal, the foreman's advice and the news.
 import extra/term_ui as ui
 import extra/tui { Style }
-import ../books { pieces_per_clock }
 import ../foreman { Advice }
-import ../goods { Good }
+import ../goods { Good, pieces_per_clock }
 import ../ledger { Ledger }
+import ../parts { Tool }
 import ../shop { Event, News, Shop }
 import ../upgrades
 import ../widgets
@@ -40,10 +40,10 @@ fn goal(workshop: Shop) -> Text {
     return "Next: a {good.title}, within {good.tolerance} µm. Clock parts need {Good.arbor.tolerance} µm."
   }
 
-  clocks = workshop.books.clocks()
-  progress = Good.all.filter(good => good.is_clock_part()).map(good => {
-    on_hand = workshop.books.tally(good).sold - clocks * pieces_per_clock
-    "{min(on_hand, pieces_per_clock)}/{pieces_per_clock} {good.name}s"
+  clocks = workshop.clocks()
+  progress = Tool.all.map(tool => {
+    on_hand = workshop.ordinary_pieces(tool) - clocks * pieces_per_clock
+    "{min(on_hand, pieces_per_clock)}/{pieces_per_clock} {goods.clock_part(tool).name}s"
   })
 
   "Clock no. {clocks + 1}: {progress.join(", ")}, each within {Good.arbor.tolerance} µm."
