@@ -1,6 +1,7 @@
 // Orders for finer clocks, and the one that the shop is working on.
 import bytes { Bytes }
-import ./parts { Microns }
+import ./goods { pieces_per_clock }
+import ./parts { Microns, Serial, Tool }
 
 pub table Design | title: Str       | tolerance: Microns | days: Size | outlay: Size | fee: Size {
   mantel         | "mantel clock"   | 18                 | 16         | 2000         | 6000
@@ -12,7 +13,10 @@ pub table Design | title: Str       | tolerance: Microns | days: Size | outlay: 
 // The number tells a commission from an earlier one for the same design.
 pub data Commission { number: Size, design: Design }
 
-pub data Open { commission: Commission, deadline: Size }
+// The parts that each machine has made for one clock, oldest first.
+pub type Pieces = [List<Serial>; 3]
+
+pub data Open { commission: Commission, deadline: Size, pieces: Pieces = [[], [], []] }
 
 pub type Commissions { taken: Size = 0, pub readonly open: Open? = none }
 
@@ -28,6 +32,23 @@ pub fn Commissions.begin(edit self, design: Design, hour: Size) {
     commission: Commission { number: @taken, design },
     deadline: hour + 24 * design.days,
   }
+}
+
+// The open commission, if this machine is short of its twelve.
+pub fn Commissions.wanted_from(self, tool: Tool) -> Commission? {
+  open = try @open
+  if open.pieces[Int(tool)].size < pieces_per_clock { open.commission } else { none }
+}
+
+pub fn Commissions.set_aside(edit self, tool: Tool, serial: Serial) {
+  require @wanted_from(tool) is not none
+
+  if edit @open is some(open) { open.pieces[Int(tool)].push(serial) }
+}
+
+// How many of a machine's pieces are spoken for.
+pub fn Commissions.pieces_held(self, tool: Tool) -> Size {
+  if @open is some(open) { open.pieces[Int(tool)].size } else { 0 }
 }
 
 pub fn Commissions.lapse(edit self) { @open = none }

@@ -82,9 +82,7 @@ fn upkeep_advice(workshop: Shop, tool: Tool) -> Advice? {
 
   interval = station.orders.inspection_interval
   has_new_scrap = workshop.news.any(
-    item => workshop.hour - item.hour < interval
-      and item.event is :scrapped(maker, _, _)
-      and maker == tool
+    item => workshop.hour - item.hour < interval and item.event.scrapped_by() == tool
   )
   if has_new_scrap and interval > advised_interval { return :inspect_sooner(tool) }
   advised_limit = max((try reading) / 10 + 1, least_paying_wear_limit)

@@ -1,9 +1,10 @@
 // The permanent record of every part that the shop has had.
 import bytes { Bytes }
+import ./commissions { Design }
 import ./goods { Good }
 import ./parts { Microns, Serial, Setup, Slot, Tool }
 
-pub type Kind = machine_part(Slot) | clock_part(Good)
+pub type Kind = machine_part(Slot) | clock_part(Good) | commissioned_part(Good, Design)
 
 // The machine that cut a part, with the parts that it had then, as worn as they were.
 pub data Maker { tool: Tool, setup: Setup, hour: Size }

@@ -1,5 +1,6 @@
 // One machine. Its true state is private, so the rest of the shop has to go by its last inspection.
 import bytes { Bytes }
+import ./commissions { Commission }
 import ./goods { Good }
 import ./parts { Installed, Microns, Setup, Slot, Tool }
 
@@ -10,12 +11,16 @@ const replacement_hours = 4
 // The place in the shop that a part is for.
 pub data Place { tool: Tool, slot: Slot }
 
-pub type Job = for_sale(Good) | replacement(place: Place, tolerance: Microns)
+pub type Job =
+  | for_sale(Good)
+  | replacement(place: Place, tolerance: Microns)
+  | commissioned(Commission)  // the clock part that suits the machine
 
 pub fn Job.tolerance(self) -> Microns {
   match self {
     :for_sale(good) => good.tolerance
     :replacement(_, tolerance) => tolerance
+    :commissioned(commission) => commission.design.tolerance
   }
 }
 
@@ -28,6 +33,7 @@ pub fn Activity.hours(self) -> Size {
     :fitting(_) => fitting_hours
     :cutting(:for_sale(good)) => good.hours
     :cutting(:replacement(_, _)) => replacement_hours
+    :cutting(:commissioned(_)) => Good.arbor.hours
   }
 }
 
@@ -50,6 +56,9 @@ pub type Machine {
   }
   claim if @activity is :cutting(:replacement(_, tolerance)) {
     @inspection is some(last) and last.found.error() <= tolerance
+  }
+  claim if @activity is :cutting(:commissioned(commission)) {
+    @inspection is some(last) and last.found.error() <= commission.design.tolerance
   }
   // An inspection tells the truth.
   claim every method {
@@ -92,6 +101,7 @@ pub fn Machine.may_take(self, job: Job) -> Bool {
   is_suited = match job {
     :for_sale(good) => goods.suits(good, @tool)
     :replacement(place, _) => place.tool != @tool
+    :commissioned(_) => true
   }
 
   is_suited and @reading() is some(error) and error <= job.tolerance()

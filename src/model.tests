@@ -138,6 +138,7 @@ fn Model.end_activity(edit self, tool: Tool, orders: Orders) {
       if good is :arbor | :wheel | :pinion { @record(:clock_part(good), tool) }
       @sell(good, tool, error_of(setup))
     }
+    :cutting(:commissioned(_)) => panic("the model takes no commissions")
   }
 }
 

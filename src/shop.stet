@@ -5,7 +5,7 @@ part rules
 import bytes { Bytes }
 import random
 import ./books { Books }
-import ./commissions { Commissions, Design }
+import ./commissions { Commission, Commissions, Design }
 import ./goods { Good, pieces_per_clock }
 import ./ledger { Kind, Ledger, Maker, Part }
 import ./machine { Job, Machine, Place }
@@ -36,6 +36,12 @@ pub type Event =
   | bought(Upgrade, Level)
   | clock(Size)
   | lapsed(Design)
+  | scrapped_for(Design, Tool, Microns)
+
+// The machine that made the scrap, if that's what the news is.
+pub fn Event.scrapped_by(self) -> Tool? {
+  if self is :scrapped(tool, _, _) | :scrapped_for(_, tool, _) { tool } else { none }
+}
 
 pub data News { hour: Size, event: Event }
 
@@ -151,7 +157,9 @@ pub fn Shop.buy(edit self, upgrade: Upgrade) {
 }
 
 // How many good clock parts a machine has made that count toward ordinary clocks.
-pub fn Shop.ordinary_pieces(self, tool: Tool) -> Size { @books.tally(goods.clock_part(tool)).sold }
+pub fn Shop.ordinary_pieces(self, tool: Tool) -> Size {
+  @books.tally(goods.clock_part(tool)).sold - @commissions.pieces_held(tool)
+}
 
 // How many ordinary clocks the shop has finished.
 pub fn Shop.clocks(self) -> Size {
@@ -172,11 +180,13 @@ pub fn Shop.take_commission(edit self, design: Design) {
   @commissions.begin(design, @hour)
 }
 
-// Ends the open commission with no fee.
+// Ends the open commission with no fee, which frees its pieces for ordinary clocks.
 pub fn Shop.give_up(edit self) {
   open = @commissions.open else panic("no commission is open")
+  (design, clocks_before) = (open.commission.design, @clocks())
   @commissions.lapse()
-  @report(:lapsed(open.commission.design))
+  @report(:lapsed(design))
+  @report_new_clock(clocks_before)
 }
 
 pub fn Shop.run_hour(edit self) {
@@ -284,6 +294,8 @@ fn Shop.work(edit self, tool: Tool) {
     :nothing => {}
     :inspected(found) => @review_inspection(tool, found)
     :made(:for_sale(good), setup) => @deliver(good, Maker { tool, setup, hour: @hour })
+    :made(:commissioned(commission), setup) =>
+      @deliver_for(commission, Maker { tool, setup, hour: @hour })
     :made(:replacement(place, _), setup) => {
       serial = @ledger.record(:machine_part(place.slot), :cut(Maker { tool, setup, hour: @hour }))
       @spares.move_to(place, :finishing(serial, 0))
@@ -312,10 +324,31 @@ fn Shop.deliver(edit self, good: Good, maker: Maker) {
   }
 
   if @books.tally(good).sold == 1 { @report(:first_sale(good)) }
+  @report_new_clock(clocks_before)
+}
+
+// The commission may have lapsed since the job was started.
+fn Shop.deliver_for(edit self, commission: Commission, maker: Maker) {
+  (good, design, error) = (goods.clock_part(maker.tool), commission.design, maker.setup.error())
+  serial = @ledger.record(:commissioned_part(good, design), :cut(maker))
+
+  clocks_before = @clocks()
+  if not @books.deliver(good, error, design.tolerance) {
+    return @report(:scrapped_for(design, maker.tool, error))
+  }
+
+  if @commissions.wanted_from(maker.tool) == commission {
+    @commissions.set_aside(maker.tool, serial)
+  }
+
+  @report_new_clock(clocks_before)
+}
+
+fn Shop.report_new_clock(edit self, clocks_before: Size) {
   if @clocks() > clocks_before { @report(:clock(@clocks())) }
 }
 
-// Finds an idle machine something to do. Upkeep comes before goods.
+// Finds an idle machine something to do. Upkeep comes first, then the commission, and then goods.
 fn Shop.assign(edit self, tool: Tool) {
   require @station(tool).machine.activity is :idle
 
@@ -334,6 +367,9 @@ fn Shop.assign(edit self, tool: Tool) {
   } else if part_to_cut is some(place) {
     @stations[Int(tool)].machine.start(@replacement_job(place))
     @spares.move_to(place, :cutting)
+  } else if @commissions.wanted_from(tool) is some(commission)
+      and station.machine.may_take(:commissioned(commission)) {
+    station.machine.start(:commissioned(commission))
   } else if station.best_good() is some(good) {
     station.machine.start(:for_sale(good))
   }

@@ -541,3 +541,88 @@ test "giving up is a lapse, and the outlay isn't returned" {
   expect shop.books.money == 4000 and shop.news.last()?.event == :lapsed(:longcase)
   expect shop.refusal(:mantel) is none
 }
+
+fn Shop.counts(self) -> List<Int> {
+  @commissions.open?.pieces.map(serials => serials.size) else []
+}
+
+// Ends a machine's job at once with this real error, which is no less than its reading.
+pub fn end_job(edit shop: Shop, tool: Tool, error: Microns) {
+  unseen = error - error_of_its_work(shop.station(tool).machine)
+  if unseen > 0 { shop.stations[Int(tool)].machine.wear_by(:screw, unseen) }
+  while shop.station(tool).machine.activity is not :idle { shop.work(tool) }
+}
+
+// Has a free machine make this many pieces, with no time passing and no wear.
+pub fn make_pieces(edit shop: Shop, tool: Tool, count: Size) {
+  for _ in 0..count {
+    shop.assign(tool)
+    end_job(edit shop, tool, 1)
+  }
+}
+
+test "a piece for a commission is set aside at its tolerance, and is scrap a micron past it" {
+  (design, tolerance) = each(
+    (Design.mantel, 18),
+    (Design.longcase, 14),
+    (Design.regulator, 11),
+    (Design.chronometer, 9),
+  )
+  var good = with_a_clock(design.outlay, reading: tolerance)
+  good.take_commission(design)
+  if each(true, false) { good.toggle_good(:lathe, :arbor) }
+  good.run_hour()
+  expect good.station(:lathe).machine.activity is :cutting(:commissioned(_))
+  expect good.station(:lathe).machine.activity.hours() == 14
+
+  var bad = copy good
+  end_job(edit good, :lathe, tolerance)
+  expect good.books.money == 180 and good.books.tally(:arbor) == Tally { sold: 21 }
+  expect good.counts() == [1, 0, 0] and good.ordinary_pieces(:lathe) == 20
+
+  end_job(edit bad, :lathe, tolerance + 1)
+  expect bad.books.money == 0 and bad.books.tally(:arbor) == Tally { sold: 20, scrapped: 1 }
+  expect bad.counts() == [0, 0, 0]
+    and bad.news.last()?.event == :scrapped_for(design, :lathe, tolerance + 1)
+}
+
+test "a machine that reads over the commission's tolerance, or has its twelve, works as ever" {
+  (reading, made) = each((15, 0), (14, 12))
+  var shop = with_a_clock(6000, reading: reading)
+  shop.take_commission(:longcase)
+  make_pieces(edit shop, :lathe, made)
+  shop.run_hour()
+  expect shop.station(:lathe).machine.activity == :cutting(:for_sale(:arbor))
+  end_job(edit shop, :lathe, 24)
+  expect shop.counts() == [made, 0, 0] and shop.ordinary_pieces(:lathe) == 21
+}
+
+test "a job that was under way before the commission was taken isn't for it" {
+  var shop = with_a_clock(2000)
+  shop.run_hour()
+  shop.take_commission(:mantel)
+  end_job(edit shop, :lathe, 8)
+  expect shop.counts() == [0, 0, 0] and shop.ordinary_pieces(:lathe) == 21
+}
+
+test "a job outlives its commission, keeps its tolerance, and doesn't count toward the next" {
+  (next, (error, sold)) = (each(Design.mantel, Design.regulator), each((11, 1), (12, 0)))
+  var shop = with_a_clock(20_000 + next.outlay)
+  shop.take_commission(:regulator)
+  shop.run_hour()
+  shop.give_up()
+  shop.take_commission(next)
+  end_job(edit shop, :drill, error)
+  expect shop.books.money == 180 * sold and shop.books.tally(:wheel).scrapped == 1 - sold
+  expect shop.counts() == [0, 0, 0] and shop.ordinary_pieces(:drill) == 20 + sold
+}
+
+test "a regulator that's taken on day 131 lapses, and its pieces go to ordinary clocks" {
+  var shop = on_day_131()
+  shop.take_commission(:regulator)
+  shop.run_for(24 * 22 - 1)
+  expect shop.counts() == [6, 7, 8]
+  shop.run_hour()
+  expect shop.hour == 24 * 152 and shop.commissions.open is none
+  expect shop.books.money == 20_515 and shop.clocks() == 5
+}

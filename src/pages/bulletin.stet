@@ -4,7 +4,7 @@ import extra/tui { Style }
 import ../foreman { Advice }
 import ../goods { Good, pieces_per_clock }
 import ../ledger { Ledger }
-import ../parts { Tool }
+import ../parts { Microns, Tool }
 import ../shop { Event, News, Shop }
 import ../upgrades
 import ../widgets
@@ -31,7 +31,7 @@ pub fn show(workshop: Shop) {
 
 // Consecutive scrap shares a line, so that it doesn't crowd out the other news.
 fn items_on_last_line(news: [News]) -> Size {
-  last_other = news.find_last_where(item => item.event is not :scrapped(_, _, _)) else -1
+  last_other = news.find_last_where(item => item.event.scrapped_by() is none) else -1
   max(news.size - 1 - last_other, 1)
 }
 
@@ -68,15 +68,9 @@ fn words(advice: Advice) -> Text {
 fn headline(records: Ledger, event: Event, count: Size) -> (Text, Style) {
   match event {
     :first_sale(good) => ("Sold our first {good.title}, for ${good.price}!", widgets.good)
-    :scrapped(tool, good, error) => {
-      source = if count == 1 {
-        "Scrap from the {tool.name}: a"
-      } else {
-        "Scrap ×{count}, last: {tool.name}'s"
-      }
-
-      ("{source} {good.title} at {error} µm, over {good.tolerance}.", widgets.bad)
-    }
+    :scrapped(tool, good, error) => (scrap(count, tool, good, error, good.tolerance), widgets.bad)
+    :scrapped_for(design, tool, error) =>
+      (scrap(count, tool, goods.clock_part(tool), error, design.tolerance), widgets.bad)
     :knock(place) => ("Clunk! The {place.tool.name}'s {place.slot.name} took a knock.", widgets.bad)
     :fitted(place, serial) => {
       part = records.parts[serial]
@@ -90,5 +84,14 @@ fn headline(records: Ledger, event: Event, count: Size) -> (Text, Style) {
       ("The shop now has {upgrades.offer(upgrade, level).title}.", widgets.good)
     :clock(number) => ("Clock no. {number} is ticking!", widgets.good)
     :lapsed(design) => ("The commission for a {design.title} has lapsed.", widgets.bad)
+  }
+}
+
+fn scrap(count: Size, tool: Tool, good: Good, error: Microns, tolerance: Microns) -> Text {
+  piece = "{good.title} at {error} µm, over {tolerance}."
+  if count == 1 {
+    "Scrap from the {tool.name}: a {piece}"
+  } else {
+    "Scrap ×{count}, last: {tool.name}'s {piece}"
   }
 }

@@ -3,12 +3,13 @@ import extra/term_ui as ui
 import extra/tui { Style }
 import ../app { App }
 import ../goods { Good }
+import ../machine { Machine }
 import ../parts { Tool }
 import ../shop { Station }
 import ../widgets
 
 const legend = """
-  Each machine makes the best-paid good that's on order, if its last inspection says it can meet the tolerance. If it has worn past that since, it makes scrap, which earns nothing. Stop all of a machine's orders and it only wears while it cuts parts for the others.
+  Each machine makes the best-paid good that's on order, if its last inspection says it can meet the tolerance. If it has worn past that since, it makes scrap, which earns nothing. Stop all of a machine's orders and it only wears while it cuts parts for the others, or for a commission.
   """
 
 pub fn show(edit state: App) {
@@ -62,11 +63,16 @@ fn cell(word: Str, style: Style) {
 fn status(station: Station, good: Good) -> (Str, Style) {
   if not goods.suits(good, station.machine.tool) { return ("·", widgets.muted) }
   if not station.orders.wants(good) { return ("stopped", widgets.bad) }
-  if station.machine.activity == :cutting(:for_sale(good)) { return ("making", widgets.good) }
+  if is_making(station.machine, good) { return ("making", widgets.good) }
   if station.machine.inspection is none { return ("?", widgets.muted) }
   if station.machine.may_take(:for_sale(good)) {
     ("able", widgets.plain)
   } else {
     ("unable", widgets.muted)
   }
+}
+
+fn is_making(cutter: Machine, good: Good) -> Bool {
+  cutter.activity == :cutting(:for_sale(good))
+    or (cutter.activity is :cutting(:commissioned(_)) and good == goods.clock_part(cutter.tool))
 }

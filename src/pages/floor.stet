@@ -4,6 +4,7 @@ import extra/tui { Style }
 import ./art
 import ./bulletin
 import ../app { App }
+import ../goods
 import ../machine { Machine, Place }
 import ../orders { Dial }
 import ../parts { Slot, Tool }
@@ -79,6 +80,8 @@ fn activity_row(shown: Machine) {
     :fitting(slot) => ("fitting {slot.name}", widgets.warning)
     :cutting(:replacement(place, _)) => ("{place.tool.name} {place.slot.name}", widgets.warning)
     :cutting(:for_sale(good)) => (good.title, widgets.good)
+    :cutting(:commissioned(commission)) =>
+      ("{commission.design.tolerance} µm {goods.clock_part(shown.tool).name}", widgets.accent)
   }
 
   widgets.pair(title, widgets.bar(shown.hours_done + 1, shown.activity.hours(), 6), style)

@@ -39,7 +39,7 @@ fn visit_parent(edit state: App, slot: Slot) {
 fn name(serial: Serial, part: Part) -> Text {
   match part.kind {
     :machine_part(slot) => "#{serial} {slot.name}"
-    :clock_part(good) => "#{serial} {good.name}"
+    :clock_part(good) | :commissioned_part(good, _) => "#{serial} {good.name}"
   }
 }
 
@@ -55,10 +55,13 @@ fn details(records: Ledger, serial: Serial) {
 }
 
 fn fate(part: Part) -> Text {
-  match part.kind {
-    :clock_part(good) => if part.error <= good.tolerance { "fit for a clock" } else { "scrapped" }
-    :machine_part(_) => "{part.error} µm after {part.passes.with_noun("pass", "passes")}"
+  tolerance = match part.kind {
+    :clock_part(good) => good.tolerance
+    :commissioned_part(_, design) => design.tolerance
+    :machine_part(_) => return "{part.error} µm after {part.passes.with_noun("pass", "passes")}"
   }
+
+  if part.error <= tolerance { "fit for a clock" } else { "scrapped" }
 }
 
 fn ancestors(records: Ledger, child: Part, indent: Str, depth: Size) {
