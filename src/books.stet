@@ -29,6 +29,8 @@ pub fn Books.deliver(edit self, good: Good, error: Microns, tolerance: Microns) 
   true
 }
 
+pub fn Books.receive(edit self, fee: Size) { @money += fee }
+
 pub fn Books.pay(edit self, price: Size) {
   proved require price <= @money
 

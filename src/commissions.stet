@@ -1,4 +1,4 @@
-// Orders for finer clocks, and the one that the shop is working on.
+// Orders for finer clocks: the one that the shop is working on, and those that it has delivered.
 import bytes { Bytes }
 import ./goods { pieces_per_clock }
 import ./parts { Microns, Serial, Tool }
@@ -18,7 +18,17 @@ pub type Pieces = [List<Serial>; 3]
 
 pub data Open { commission: Commission, deadline: Size, pieces: Pieces = [[], [], []] }
 
-pub type Commissions { taken: Size = 0, pub readonly open: Open? = none }
+pub fn Open.is_complete(self) -> Bool { @pieces.all(serials => serials.size == pieces_per_clock) }
+
+// The record of a delivered clock.
+pub data Delivery { design: Design, hour: Size, pieces: Pieces }
+
+pub type Commissions {
+  taken: Size = 0,
+  pub readonly open: Open? = none,
+  // These are oldest first.
+  pub readonly delivered: List<Delivery> = [],
+}
 
 pub Commissions is Bytes
 
@@ -46,9 +56,17 @@ pub fn Commissions.set_aside(edit self, tool: Tool, serial: Serial) {
   if edit @open is some(open) { open.pieces[Int(tool)].push(serial) }
 }
 
-// How many of a machine's pieces are spoken for.
+// How many of a machine's pieces are set aside, or in delivered clocks.
 pub fn Commissions.pieces_held(self, tool: Tool) -> Size {
-  if @open is some(open) { open.pieces[Int(tool)].size } else { 0 }
+  @delivered.size * pieces_per_clock
+    + if @open is some(open) { open.pieces[Int(tool)].size } else { 0 }
+}
+
+pub fn Commissions.deliver(edit self, hour: Size) {
+  require @open is some(open) and open.is_complete()
+
+  finished = @open.take() else panic("it's open")
+  @delivered.push(Delivery { design: finished.commission.design, hour, pieces: finished.pieces })
 }
 
 pub fn Commissions.lapse(edit self) { @open = none }

@@ -146,3 +146,29 @@ test "an earlier build's shop carries on, and can be saved again" {
   save(home, workshop)
   expect load(home)?.ledger.parts == workshop.ledger.parts
 }
+
+fn reopened(workshop: Shop) -> Shop {
+  home = lock("shop")
+  save(home, workshop)
+  load(home) else panic("it wasn't saved")
+}
+
+test "a commission is the same for being saved halfway, and again once it's delivered" {
+  var kept_open = shop.on_day_131()
+  kept_open.take_commission(:mantel)
+  for _ in 0..24 * 4 { kept_open.run_hour() }
+  var closed = reopened(kept_open)
+  while kept_open.commissions.open is not none {
+    kept_open.run_hour()
+    closed.run_hour()
+  }
+
+  closed = reopened(closed)
+  expect closed.books.money == 40_015 and closed.commissions.delivered.size == 1
+  expect bytes.encode(closed) == bytes.encode(kept_open)
+}
+
+test "an earlier build's shop has no commissions" {
+  workshop = opened(if each(true, false) { young_save } else { clockmaker_save })
+  expect workshop.commissions.open is none and workshop.commissions.delivered.is_empty()
+}

@@ -35,6 +35,7 @@ pub type Event =
   | fitted(Place, Serial)
   | bought(Upgrade, Level)
   | clock(Size)
+  | delivered(Design)
   | lapsed(Design)
   | scrapped_for(Design, Tool, Microns)
 
@@ -257,9 +258,17 @@ fn Shop.run_bench(edit self) {
   }
 }
 
+// This comes after the hour's work, so a piece that's finished at the deadline is in time.
 fn Shop.settle_commission(edit self) {
   open = @commissions.open else return
-  if @hour >= open.deadline { @give_up() }
+  design = open.commission.design
+  if open.is_complete() {
+    @commissions.deliver(@hour)
+    @books.receive(design.fee)
+    @report(:delivered(design))
+  } else if @hour >= open.deadline {
+    @give_up()
+  }
 }
 
 fn Shop.wear(edit self, tool: Tool) {

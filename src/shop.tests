@@ -626,3 +626,71 @@ test "a regulator that's taken on day 131 lapses, and its pieces go to ordinary 
   expect shop.hour == 24 * 152 and shop.commissions.open is none
   expect shop.books.money == 20_515 and shop.clocks() == 5
 }
+
+test "a mantel clock that's taken on day 131 is delivered on day 140" {
+  var shop = on_day_131()
+  expect shop.refusal(:chronometer) == :too_dear
+  shop.take_commission(:mantel)
+  expect shop.books.money == 27_355 and shop.refusal(:mantel) == :already_open
+  while shop.commissions.open is not none { shop.run_hour() }
+  expect shop.hour == 24 * 139 + 4 and shop.books.money == 40_015
+  expect shop.sold() == [64, 59, 63] and shop.clocks() == 3
+  expect shop.commissions.delivered is [clock]
+    and clock.design == :mantel
+    and clock.hour == shop.hour
+    and clock.pieces[0].first() == 310
+    and clock.pieces[2].last() == 355
+}
+
+// A shop with one clock, an hour before its commission's deadline. That lacks only the pinion
+// that's about to end with this error. The shop has no money, and its goods are stopped.
+pub fn at_the_last_pinion(design: Design, error: Microns, hours_late: Size = 0) -> Shop {
+  var shop = with_a_clock(design.outlay)
+  stop_goods(edit shop)
+  shop.take_commission(design)
+  for tool in Tool.all {
+    make_pieces(edit shop, tool, if tool is :grinder { 11 } else { 12 })
+  }
+
+  shop.books.pay(shop.books.money)
+  shop.assign(:grinder)
+  for _ in 0..13 - hours_late { shop.work(:grinder) }
+  shop.stations[2].machine.wear_by(:screw, error - 8)
+  shop.hour = 24 * design.days - 1
+  shop
+}
+
+pub fn stop_goods(edit shop: Shop) {
+  for edit station in shop.stations { station.orders.stopped_goods = Set.of(Good.all) }
+}
+
+test "a last piece that's at the tolerance in the deadline's hour earns the fee, once" {
+  (design, fee) = each(
+    (Design.mantel, 6000),
+    (Design.longcase, 16_000),
+    (Design.regulator, 45_000),
+    (Design.chronometer, 160_000),
+  )
+  var shop = at_the_last_pinion(design, design.tolerance)
+  shop.run_hour()
+  expect shop.books.money == 180 + fee and shop.clocks() == 1
+  expect shop.news.map(item => item.event) == [Event.delivered(design)]
+  shop.run_for(100)
+  expect shop.books.money == 180 + fee and shop.commissions.delivered.size == 1
+}
+
+test "a last piece that's a micron over earns nothing, and the lapse finishes an ordinary clock" {
+  design = each(Design.all)
+  var shop = at_the_last_pinion(design, design.tolerance + 1)
+  shop.run_hour()
+  expect shop.books.money == 0 and shop.commissions.delivered.is_empty()
+  expect shop.news.map(item => item.event)
+    == [Event.scrapped_for(design, :grinder, design.tolerance + 1), :lapsed(design), :clock(2)]
+}
+
+test "a last piece that's an hour late earns no fee, and goes to an ordinary clock" {
+  var shop = at_the_last_pinion(:mantel, 9, hours_late: 1)
+  shop.run_for(2)
+  expect shop.books.money == 180 and shop.commissions.delivered.is_empty()
+  expect Tool.all.all(tool => shop.ordinary_pieces(tool) == 32)
+}

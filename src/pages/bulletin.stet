@@ -83,6 +83,8 @@ fn headline(records: Ledger, event: Event, count: Size) -> (Text, Style) {
     :bought(upgrade, level) =>
       ("The shop now has {upgrades.offer(upgrade, level).title}.", widgets.good)
     :clock(number) => ("Clock no. {number} is ticking!", widgets.good)
+    :delivered(design) =>
+      ("Delivered the {design.title}, for ${design.fee.with_commas()}!", widgets.good)
     :lapsed(design) => ("The commission for a {design.title} has lapsed.", widgets.bad)
   }
 }
