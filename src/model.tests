@@ -3,6 +3,7 @@
 // that one slip can't change both. It has to roll its dice in the same order.
 import random
 import ./books { Tally }
+import ./commissions { Commission, Delivery, Design }
 import ./goods { Good }
 import ./ledger { Kind, Maker, Part }
 import ./machine { Activity, Inspection, Job, Place }
@@ -24,6 +25,18 @@ table terms(good: Good) -> Terms {
   :wheel  => Terms { tolerance: 24, hours: 14, price: 180, makers: "drill" }
   :pinion => Terms { tolerance: 24, hours: 14, price: 180, makers: "grinder" }
 }
+
+pub data Bargain { tolerance: Int, days: Int, outlay: Int, fee: Int }
+
+pub table bargain(design: Design) -> Bargain {
+  :mantel      => Bargain { tolerance: 18, days: 16, outlay: 2000, fee: 6000 }
+  :longcase    => Bargain { tolerance: 14, days: 18, outlay: 6000, fee: 16_000 }
+  :regulator   => Bargain { tolerance: 11, days: 22, outlay: 20_000, fee: 45_000 }
+  :chronometer => Bargain { tolerance: 9, days: 40, outlay: 75_000, fee: 160_000 }
+}
+
+// By machine.
+const clock_parts = [Good.arbor, :wheel, :pinion]
 
 // By machine, and then screw and bearing.
 const starting_errors = [[170, 230], [180, 160], [160, 140]]
@@ -49,6 +62,14 @@ pub data Model {
   bench: List<CutPart> = [],
   income: Int = 0,
   tallies: List<Tally> = List.filled(9, Tally {}),
+  // Good clock parts lie in these bins, by machine, until there are twelve in each.
+  bins: [Int; 3] = [0, 0, 0],
+  clocks: Size = 0,
+  commissions_taken: Size = 0,
+  commission: Commission? = none,
+  hours_left: Int = 0,
+  set_aside: [List<Size>; 3] = [[], [], []],
+  delivered: List<Delivery> = [],
   // These are only the last hour's.
   news: List<News> = [],
 }
@@ -86,6 +107,19 @@ pub fn Model.order(edit self, place: Place) {
   if not is_being_cut and @bench.all(part => part.place != place) { @wanted.push_unique(place) }
 }
 
+pub fn Model.take_commission(edit self, design: Design) {
+  @commissions_taken += 1
+  @commission = Commission { number: @commissions_taken, design }
+  @hours_left = 24 * bargain(design).days
+}
+
+pub fn Model.lapse(edit self) {
+  lapsed = @commission.take() else return
+  @report(:lapsed(lapsed.design))
+  for at in 0..3 { @bins[at] += replace(edit @set_aside[at], []).size }
+  @assemble_clocks()
+}
+
 pub fn Model.run_hour(edit self, orders: [Orders], levels: Levels) {
   @hour += 1
   @news.clear()
@@ -93,6 +127,17 @@ pub fn Model.run_hour(edit self, orders: [Orders], levels: Levels) {
     if @machines[Int(tool)].activity is :cutting(_) { @wear(tool, 100 - 20 * levels.oil) }
     if @machines[Int(tool)].free_at == @hour { @end_activity(tool, orders[Int(tool)]) }
   }
+
+  if @commission is some(open) and @set_aside.sum(serials => serials.size) == 36 {
+    pieces = replace(edit @set_aside, [[], [], []])
+    @delivered.push(Delivery { design: open.design, hour: @hour, pieces })
+    @income += bargain(open.design).fee
+    @report(:delivered(open.design))
+    @commission = none
+  }
+
+  @hours_left -= 1
+  if @hours_left == 0 { @lapse() }
 
   @finish_by_hand(orders, levels.hands + 1, [60, 28, 14, 4][levels.abrasive])
   for tool in Tool.all {
@@ -138,7 +183,10 @@ fn Model.end_activity(edit self, tool: Tool, orders: Orders) {
       if good is :arbor | :wheel | :pinion { @record(:clock_part(good), tool) }
       @sell(good, tool, error_of(setup))
     }
-    :cutting(:commissioned(_)) => panic("the model takes no commissions")
+    :cutting(:commissioned(commission)) => {
+      @record(:commissioned_part(clock_parts[Int(tool)], commission.design), tool)
+      @sell_for(commission, tool, error_of(setup))
+    }
   }
 }
 
@@ -161,9 +209,30 @@ fn Model.sell(edit self, good: Good, tool: Tool, error: Int) {
   sold = @tallies[Int(good)].sold
   if sold == 1 { @report(:first_sale(good)) }
 
-  clock_parts = [Good.arbor, :wheel, :pinion]
-  is_scarcest = clock_parts.has(good) and clock_parts.all(part => @tallies[Int(part)].sold >= sold)
-  if is_scarcest and sold % 12 == 0 { @report(:clock(sold / 12)) }
+  if clock_parts.has(good) { @bins[Int(tool)] += 1 }
+  @assemble_clocks()
+}
+
+fn Model.sell_for(edit self, commission: Commission, tool: Tool, error: Int) {
+  good = clock_parts[Int(tool)]
+  if error > bargain(commission.design).tolerance {
+    @tallies[Int(good)].scrapped += 1
+    return @report(:scrapped_for(commission.design, tool, error))
+  }
+
+  @income += 180
+  @tallies[Int(good)].sold += 1
+  if @commission == commission { return @set_aside[Int(tool)].push(@records.size - 1) }
+  @bins[Int(tool)] += 1
+  @assemble_clocks()
+}
+
+fn Model.assemble_clocks(edit self) {
+  while @bins.all(count => count >= 12) {
+    for edit count in @bins { count -= 12 }
+    @clocks += 1
+    @report(:clock(@clocks))
+  }
 }
 
 fn Model.finish_by_hand(edit self, orders: [Orders], hands: Int, finest: Int) {
@@ -211,6 +280,12 @@ fn Model.choose_activity(edit self, tool: Tool, orders: [Orders]) {
       @wanted.remove(at)
       return @begin(tool, :cutting(Job.replacement(place, tolerance)), 4)
     }
+  }
+
+  if @commission is some(open)
+      and @set_aside[Int(tool)].size < 12
+      and reading <= bargain(open.design).tolerance {
+    return @begin(tool, :cutting(:commissioned(open)), 14)
   }
 
   // The goods are listed from the worst paid to the best.

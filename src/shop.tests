@@ -305,6 +305,7 @@ fn Twins.play(edit self, move: Move) {
   }
 
   expect @shop.ledger.parts == @model.records
+  expect @shop.commissions.delivered == @model.delivered
   expect Good.all.map(good => @shop.books.tally(good)) == @model.tallies
   for tool in Tool.all {
     expect @shop.station(tool).readings == @model.machines[Int(tool)].readings.last_items(200)
@@ -318,6 +319,8 @@ fn Twins.run_hour(edit self) {
   expect @shop.news.filter(item => item.hour == @shop.hour and item.event is not :bought(_, _))
     == @model.news
   expect @shop.spares.wanted() == @model.wanted
+  expect @shop.clocks() == @model.clocks
+  expect @shop.commissions.open?.commission == @model.commission
   for tool in Tool.all {
     expect @shop.station(tool).machine.activity == @model.machines[Int(tool)].activity
     expect @shop.station(tool).machine.inspection == @model.machines[Int(tool)].inspection
@@ -378,6 +381,85 @@ test "it agrees all the way to ruin" {
 
   expect twins.shop.stations.all(station => station.readings.last() == 2000)
   expect twins.model.machines.all(model => model.readings.size > 200)
+}
+
+// Takes the commission if the model says that it may be taken.
+fn Twins.try_to_take(edit self, design: Design) {
+  outlay = model.bargain(design).outlay
+  may_take = @model.clocks > 0 and @model.commission is none and @model.income - @spent >= outlay
+  expect (@shop.refusal(design) is none) == may_take
+  if not may_take { return }
+  @shop.take_commission(design)
+  @model.take_commission(design)
+  @spent += outlay
+}
+
+fn Twins.give_up(edit self) {
+  if @model.commission is none { return }
+  @model.news.clear()
+  @model.lapse()
+  @shop.give_up()
+  expect @shop.news.last_items(@model.news.size) == @model.news
+}
+
+// Goes by the ledger, and not by the books or the model.
+fn expect_each_good_part_in_one_clock(shop: Shop) {
+  clocks = shop.commissions.delivered.map(clock => (clock.design, copy clock.pieces))
+    + if shop.commissions.open is some(open) {
+      [(open.commission.design, copy open.pieces)]
+    } else {
+      []
+    }
+
+  for tool, good in [Good.arbor, :wheel, :pinion] {
+    var unclaimed = Set<Serial>()
+    for serial, part in shop.ledger.parts {
+      if part.kind == :clock_part(good) and part.error <= 24 { unclaimed.add(serial) }
+      if part.kind is :commissioned_part(made, design)
+          and made == good
+          and part.error <= model.bargain(design).tolerance {
+        unclaimed.add(serial)
+      }
+    }
+
+    for (design, pieces) in clocks {
+      for serial in pieces[tool] {
+        expect unclaimed.has(serial)
+          and shop.ledger.parts[serial].kind == :commissioned_part(good, design)
+        unclaimed.swap_remove(serial)
+      }
+    }
+
+    expect unclaimed.size == shop.ordinary_pieces(Tool.all[tool])
+  }
+}
+
+test "it agrees through two years of commissions, with a player who meddles" {
+  seed = each(0..6)
+  var twins = Twins(seed), whims = random.new(seed)
+  twins.shop.set_all(:inspection_interval, 24)
+  twins.shop.set_all(:wear_limit, 3)
+  twins.shop.set_all(:passes, 6)
+  while twins.shop.hour < 24 * 730 {
+    twins.play(:wait(u8(whims.below(48))))
+    twins.buy_what_it_can()
+    tool = Tool.all[whims.below(3)]
+    match whims.below(30) {
+      0 => twins.give_up()
+      1 | 2 => twins.play(:rebuild(tool))
+      3 => twins.play(:inspect(tool))
+      4 if twins.model.clocks > 0 => twins.play(:toggle(tool, goods.clock_part(tool)))
+      5 if twins.model.clocks > 0 => twins.shop.set_all(:wear_limit, whims.between(1, 3))
+      else => {}
+    }
+
+    // This often follows a lapse in the same hour, while its jobs are still under way.
+    twins.try_to_take(Design.all[whims.below(4)])
+    expect_each_good_part_in_one_clock(twins.shop)
+  }
+
+  delivered = twins.model.delivered.size
+  expect delivered >= 5 and twins.model.commissions_taken >= delivered + 5
 }
 
 fn Shop.turn_all_the_way(edit self, dial: Dial, direction: Direction) {
