@@ -1,4 +1,5 @@
 // Advice for the player. The foreman changes nothing, and knows only what the player can see.
+import ./commissions { Design }
 import ./goods { Good }
 import ./parts { Tool }
 import ./shop { Shop }
@@ -11,13 +12,14 @@ pub const advised_passes = 5
 
 const advised_interval = 24
 
-// Below this, the time that goes on new parts costs more than the scrap that it saves.
+// A lower limit earns less, unless a commission needs the accuracy.
 const least_paying_wear_limit = 3
 
 pub type Advice =
   | finish_more(Tool)
   | loosen_tolerance(Tool)
   | rebuild(Tool)
+  | rebuild_for(Design, Tool)
   | inspect_sooner(Tool)
   | replace_sooner(Tool)
   | buy(Upgrade)
@@ -43,9 +45,12 @@ pub fn advice(workshop: Shop) -> Advice? {
     if workshop.can_buy(upgrade) { return :buy(upgrade) }
   }
 
-  // A player may have stopped an order on purpose, so this mustn't hide the advice above.
-  for tool in Tool.all {
-    if good_to_resume(workshop, tool) is some(good) { return :resume(tool, good) }
+  // A player may have stopped an order on purpose, so this mustn't hide the advice above. During a
+  // commission, stopping goods saves wear.
+  if workshop.commissions.open is none {
+    for tool in Tool.all {
+      if good_to_resume(workshop, tool) is some(good) { return :resume(tool, good) }
+    }
   }
 
   :finish_more(try with_fewer_passes(workshop, advised_passes))
@@ -56,6 +61,8 @@ spec fn is_borne_out(given: Advice, workshop: Shop) -> Bool {
   match given {
     :rebuild(tool) =>
       workshop.station(tool).machine.inspection is some(last) and last.found.error() > 500
+    :rebuild_for(design, tool) => workshop.station(tool).machine.inspection is some(last)
+      and last.found.error() > design.tolerance
     :replace_sooner(tool) => workshop.station(tool).machine.inspection is not none
     else => true
   }
@@ -79,13 +86,18 @@ fn upkeep_advice(workshop: Shop, tool: Tool) -> Advice? {
   has_spare_coming = workshop.spares.queue.any(spare => spare.place.tool == tool)
   is_useless = reading is some(error) and error > Good.hinge.tolerance
   if is_useless and not has_spare_coming { return :rebuild(tool) }
+  if workshop.commissions.wanted_from(tool) is some(commission) and not has_spare_coming {
+    design = commission.design
+    if reading is some(error) and error > design.tolerance { return :rebuild_for(design, tool) }
+  }
 
   interval = station.orders.inspection_interval
   has_new_scrap = workshop.news.any(
     item => workshop.hour - item.hour < interval and item.event.scrapped_by() == tool
   )
   if has_new_scrap and interval > advised_interval { return :inspect_sooner(tool) }
-  advised_limit = max((try reading) / 10 + 1, least_paying_wear_limit)
+  least_limit = if workshop.commissions.open is none { least_paying_wear_limit } else { 1 }
+  advised_limit = max((try reading) / 10 + 1, least_limit)
   if station.orders.wear_limit > advised_limit { :replace_sooner(tool) } else { none }
 }
 

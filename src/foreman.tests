@@ -4,7 +4,7 @@ fn follow(edit workshop: Shop, given: Advice) {
   match given {
     :finish_more(tool) => workshop.turn(tool, :passes, :up)
     :loosen_tolerance(tool) => workshop.turn(tool, :tolerance, :up)
-    :rebuild(tool) => workshop.request_rebuild(tool)
+    :rebuild(tool) | :rebuild_for(_, tool) => workshop.request_rebuild(tool)
     :inspect_sooner(tool) => workshop.turn(tool, :inspection_interval, :down)
     :replace_sooner(tool) => workshop.turn(tool, :wear_limit, :down)
     :buy(upgrade) => workshop.buy(upgrade)
@@ -115,4 +115,68 @@ test "he asks for a wear limit as low as 3, and no lower" {
   reading = each(8..=39)
   expect advice(shop.with_readings(reading, wear_limit: 5)) == :replace_sooner(:lathe)
   expect advice(shop.with_readings(reading, wear_limit: each(1, 2, 3))) is none
+}
+
+// A regulator is open, all goods are stopped, and the lathe has made this many arbors.
+fn on_a_regulator(arbors: Size, lathe_reading: Int) -> Shop {
+  var workshop = shop.with_a_clock(20_000, wear_limit: 1)
+  shop.stop_goods(edit workshop)
+  workshop.take_commission(:regulator)
+  shop.make_pieces(edit workshop, :lathe, arbors)
+  shop.set_reading(edit workshop, :lathe, lathe_reading)
+  workshop
+}
+
+test "he says to rebuild a machine that's too loose for the pieces that it's short of" {
+  expect advice(on_a_regulator(each(0, 5, 11), 12)) == :rebuild_for(:regulator, :lathe)
+  expect advice(on_a_regulator(5, 11)) is none and advice(on_a_regulator(12, 12)) is none
+}
+
+test "he doesn't while its new parts are on their way, or are yet to be inspected" {
+  var workshop = on_a_regulator(5, 12), uninspected_hours = 0
+  workshop.request_rebuild(:lathe)
+  while not workshop.spares.queue.is_empty() or workshop.station(:lathe).machine.reading() is none {
+    expect advice(workshop) != :rebuild_for(:regulator, :lathe)
+    if workshop.spares.queue.is_empty() { uninspected_hours += 1 }
+    workshop.run_hour()
+  }
+
+  expect uninspected_hours == 5
+}
+
+test "that comes before the machine's other upkeep, and after hand passes" {
+  var workshop = on_a_regulator(5, 12)
+  for _ in 0..4 { workshop.turn(:lathe, :wear_limit, :up) }
+  expect advice(workshop) == :rebuild_for(:regulator, :lathe)
+  for _ in 0..2 { workshop.turn(:drill, :passes, :down) }
+  expect advice(workshop) == :finish_more(:drill)
+}
+
+test "stopped goods and a wear limit of 3 are judged by whether a commission is open" {
+  var workshop = on_a_regulator(5, 8)
+  expect advice(workshop) is none
+  for _ in 0..2 { workshop.turn(:lathe, :wear_limit, :up) }
+  expect advice(workshop) == :replace_sooner(:lathe)
+  workshop.give_up()
+  expect advice(workshop) == :resume(:lathe, :arbor)
+}
+
+test "he counts a commission's scrap as a reason to inspect more often" {
+  var workshop = on_a_regulator(5, 8)
+  workshop.run_hour()
+  shop.end_job(edit workshop, :drill, 12)
+  expect advice(workshop) == :inspect_sooner(:drill)
+}
+
+test "his advice delivers a mantel clock, and then a longcase clock" {
+  var workshop = shop.on_day_131()
+  for design in [Design.mantel, :longcase] {
+    workshop.take_commission(design)
+    while workshop.commissions.open is not none {
+      if advice(workshop) is some(given) { follow(edit workshop, given) }
+      workshop.run_hour()
+    }
+
+    expect workshop.commissions.delivered.last()?.design == design
+  }
 }

@@ -530,14 +530,14 @@ test "a dial is turned for one machine alone, and copied without the others" {
 pub fn with_figures(hour: Size, figures: Books) -> Shop { Shop { ..Shop(1), hour, books: figures } }
 
 // Gives an idle machine unworn parts with this error between them, and inspects it.
-fn Shop.set_reading(edit self, tool: Tool, error: Microns) {
+pub fn set_reading(edit shop: Shop, tool: Tool, error: Microns) {
   (half, rest) = (error / 2, error - error / 2)
-  screw = Installed(@ledger.record(:machine_part(:screw), :came_with_shop(half)), half)
-  bearing = Installed(@ledger.record(:machine_part(:bearing), :came_with_shop(rest)), rest)
+  screw = Installed(shop.ledger.record(:machine_part(:screw), :came_with_shop(half)), half)
+  bearing = Installed(shop.ledger.record(:machine_part(:bearing), :came_with_shop(rest)), rest)
   var renewed = Machine(tool, Setup { screw, bearing })
   renewed.inspect()
-  while renewed.activity is not :idle { _ = renewed.work(@hour) }
-  @stations[Int(tool)].machine = renewed
+  while renewed.activity is not :idle { _ = renewed.work(shop.hour) }
+  shop.stations[Int(tool)].machine = renewed
 }
 
 // A shop with every supply, whose machines are free and have just read this error.
@@ -546,7 +546,7 @@ pub fn with_readings(error: Microns, wear_limit: Size = 3) -> Shop {
   shop.levels = Levels { hands: 3, abrasive: 3, oil: 3 }
   shop.set_all(:passes, 5)
   shop.set_all(:wear_limit, wear_limit)
-  for tool in Tool.all { shop.set_reading(tool, error) }
+  for tool in Tool.all { set_reading(edit shop, tool, error) }
   shop
 }
 

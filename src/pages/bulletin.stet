@@ -55,6 +55,8 @@ fn words(advice: Advice) -> Text {
       "Errors are inherited. Raise the {tool.name}'s \"Hand passes\" to {foreman.advised_passes}."
     :loosen_tolerance(tool) => "Nothing can cut the {tool.name}'s parts. Raise its \"Cut within\"."
     :rebuild(tool) => "The {tool.name} can't even make hinges. Select it and press r."
+    :rebuild_for(design, tool) =>
+      "The {tool.name} reads over the commission's {design.tolerance} µm. Select it and press r."
     :inspect_sooner(tool) => "The {tool.name} is making scrap. Inspect it more often."
     :replace_sooner(tool) =>
       "Wear counts for more now. Lower the {tool.name}'s \"Replace at wear\"."
