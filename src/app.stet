@@ -1,15 +1,18 @@
 // The shop, and the state of the screen that shows it.
+import ./commissions { Design }
 import ./goods { Good }
 import ./orders { Dial }
 import ./parts { Serial, Tool }
 import ./shop { Shop }
 import ./upgrades { Upgrade }
 
-pub table Page | key: Char | title: Str | keys: Str {
-  floor        | '1'       | "Floor"    | "←↑↓→  +/- set  a to all  i inspect  r rebuild"
-  goods        | '2'       | "Goods"    | "←↑↓→  enter stop or resume the order"
-  supplies     | '3'       | "Supplies" | "↑↓  enter buy"
-  ledger       | '4'       | "Ledger"   | "↑↓  s/b to its parent screw/bearing  ← back"
+// The header uses the first of the titles that it has room for.
+pub table Page | key: Char | titles: [Str; 3]               | keys: Str {
+  floor        | '1'       | ["Floor", "Floor", "Flr"]      | "←↑↓→  +/- set  a to all  i inspect  r rebuild"
+  goods        | '2'       | ["Goods", "Goods", "Goods"]    | "←↑↓→  enter stop or resume the order"
+  supplies     | '3'       | ["Supplies", "Sup", "Sup"]     | "↑↓  enter buy"
+  ledger       | '4'       | ["Ledger", "Ledger", "Ledg"]   | "↑↓  s/b to its parent screw/bearing  ← back"
+  clocks       | '5'       | ["Clocks", "Clocks", "Clocks"] | "↑↓  enter take"
 }
 
 pub table Speed | factor: Size {
@@ -44,6 +47,7 @@ pub data App {
   dial: Dial = :passes,
   good: Good = :hinge,
   upgrade: Upgrade = :hands,
+  design: Design = :mantel,
   serial: Serial = 0,
   // The parts that the player came through to reach this ancestor.
   trail: List<Serial> = [],

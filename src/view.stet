@@ -3,6 +3,7 @@ import extra/term_ui as ui
 import ./app { App, Page }
 import ./dialogs
 import ./pages/catalog
+import ./pages/clocks
 import ./pages/floor
 import ./pages/pedigree
 import ./pages/supplies
@@ -22,6 +23,7 @@ pub fn show(edit state: App) {
     :goods => catalog.show(edit state)
     :supplies => supplies.show(edit state)
     :ledger => pedigree.show(edit state)
+    :clocks => clocks.show(edit state)
   })
 
   widgets.pair(" {state.page.keys}", "space pause  f speed  q quit ", widgets.muted)
@@ -38,15 +40,28 @@ pub fn show(edit state: App) {
 }
 
 fn header(state: App) {
-  ui.row(gap: 1, padding: (1, 0), () => {
-    for page in Page.all {
-      style = if page == state.page { widgets.selected } else { widgets.plain }
-      ui.label("{page.key}:{page.title}", style: style)
+  ui.with_size(height: :fixed(1), (width, _) => ui.row(gap: 1, padding: (1, 0), () => {
+    for page, tab in tabs(state, width) {
+      ui.label(tab, style: if page == Int(state.page) { widgets.selected } else { widgets.plain })
     }
 
-    ui.label("?:Help")
     ui.with_size(height: :fixed(1), (columns, _) => status(state, columns))
-  })
+  }))
+}
+
+// The pages' names are shortened before the money is.
+fn tabs(state: App, width: Size) -> List<Text> {
+  figures = "${state.shop.books.money.with_commas()}  {widgets.date(state.shop.hour)} paused"
+  for times in 0..2 {
+    names = shortened_tabs(times)
+    if " {names.join(" ")}  {figures} ".size <= width { return names }
+  }
+
+  shortened_tabs(2)
+}
+
+fn shortened_tabs(times: Size) -> List<Text> {
+  Page.all.map(page => "{page.key}:{page.titles[times]}") + ["?:Help"]
 }
 
 fn status(state: App, columns: Size) {

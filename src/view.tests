@@ -333,16 +333,23 @@ fn Player.with_figures(day: Size, money: Size, tally: Tally = Tally {}) -> Playe
 // Returns the header's words after these keys are typed.
 fn Player.top_line(edit self, keys: Str) -> Text { squeezed(@press(keys).lines()[0]) }
 
-const tabs = "1:Floor 2:Goods 3:Supplies 4:Ledger ?:Help"
+const full_tabs = "1:Floor 2:Goods 3:Supplies 4:Ledger 5:Clocks ?:Help"
+const shorter_tabs = "1:Floor 2:Goods 3:Sup 4:Ledger 5:Clocks ?:Help"
+const shortest_tabs = "1:Flr 2:Goods 3:Sup 4:Ledg 5:Clocks ?:Help"
+
+// These leave the figures the room that they had beside four pages.
+expect shortest_tabs.size == "1:Floor 2:Goods 3:Supplies 4:Ledger ?:Help".size
 
 test "the header shows money in millions if it has no room for it beside the word paused" {
-  (columns, day, money, shown) = each(
-    (80, 6151, 4_262_617, "$4,262,617"),
-    (80, 48_151, 9_999_999, "$9,999,999"),
-    (80, 48_151, 33_889_563, "$33.8M"),
-    (81, 48_151, 33_889_563, "$33,889,563"),
-    (120, 48_151, 33_889_563, "$33,889,563"),
-    (80, 9_999_999, 9_999_999_999, "$9999.9M"),
+  (columns, day, money, shown, tabs) = each(
+    (80, 1, 0, "$0", full_tabs),
+    (80, 131, 29_355, "$29,355", shorter_tabs),
+    (80, 6151, 4_262_617, "$4,262,617", shortest_tabs),
+    (80, 48_151, 9_999_999, "$9,999,999", shortest_tabs),
+    (80, 48_151, 33_889_563, "$33.8M", shortest_tabs),
+    (81, 48_151, 33_889_563, "$33,889,563", shortest_tabs),
+    (120, 48_151, 33_889_563, "$33,889,563", full_tabs),
+    (80, 9_999_999, 9_999_999_999, "$9999.9M", shortest_tabs),
   )
   var player = Player.with_figures(day, money)
   player.session.resize((columns, 24))
@@ -355,7 +362,7 @@ test "a narrow screen doesn't put money in millions if that would be no shorter"
   (money, shown) = each((999, "$999"), (999_999, "$0.9M"))
   var player = Player.with_figures(1, money)
   player.session.resize((64, 24))
-  expect player.top_line("").starts_with("{tabs} {shown} day 1")
+  expect player.top_line("").starts_with("{shortest_tabs} {shown} day 1")
 }
 
 test "the goods page shortens its tallies from a million up" {
@@ -382,14 +389,17 @@ test "the whole header shows, with the money in full wherever that fits" {
   player.session.resize((columns, 24))
   running = player.top_line("ff")
   shown = running.cut('$').1?.cut(' ').0 else panic("there's no money")
+  figures = "${money.with_commas()}  day {day} 00:00 paused"
+  fitting =
+    [full_tabs, shorter_tabs, shortest_tabs].filter(names => " {names}  {figures} ".size <= columns)
+  tabs = fitting.first() else shortest_tabs
   expect running == "{tabs} ${shown} day {day} 00:00 16×"
   expect player.top_line(" ") == "{tabs} ${shown} day {day} 00:00 paused"
 
-  in_full = " {tabs}  ${money.with_commas()}  day {day} 00:00 paused "
-  expect if in_full.size <= columns {
-    shown == money.with_commas()
-  } else {
+  expect if fitting.is_empty() {
     is_in_millions(shown, money)
+  } else {
+    shown == money.with_commas()
   }
 }
 
@@ -489,4 +499,92 @@ test "the longest line of scrap fits beside the longest date" {
   shop.add_news(edit player.state.shop, List.filled(200, scrapped_hinge))
   expect player.news()
     == ["day 9999008 08:00 Scrap ×200, last: grinder's rough hinge at 501 µm, over 500.", ""]
+}
+
+fn Player.in_shop(take workshop: Shop) -> Player {
+  var player = Player()
+  player.state.shop = workshop
+  _ = player.press("")
+  player
+}
+
+test "the clocks page shows the terms, and refuses a shop that has no clock" {
+  var player = Player()
+  screen = squeezed(player.press("5\r"))
+  for text in [
+    "│ Commission Tolerance Days Outlay Fee │",
+    "│ ▶ mantel clock 18 µm 16 $2,000 $6,000 │",
+    "│ longcase clock 14 µm 18 $6,000 $16,000 │",
+    "│ regulator 11 µm 22 $20,000 $45,000 │",
+    "│ chronometer 9 µm 40 $75,000 $160,000 │",
+    "You need a first clock",
+    "No commission is open.",
+  ] {
+    expect screen.contains(text)
+  }
+}
+
+test "enter takes the selected commission, or the page says why not and nothing changes" {
+  var player = Player.in_shop(shop.on_day_131())
+  before = bytes.encode(player.state.shop)
+  expect player.press("5{down}{down}{down}\r").contains("isn't enough money")
+  expect bytes.encode(player.state.shop) == before
+
+  screen = player.press("{up}{up}{up}\r")
+  expect screen.contains("$27,355") and screen.contains("already open")
+  taken = bytes.encode(player.state.shop)
+  expect player.press("\r{down}\r").contains("already open")
+  expect bytes.encode(player.state.shop) == taken
+}
+
+test "the floor and the clocks page show the open commission, its counts and the time left" {
+  var player = Player.in_shop(shop.with_a_clock(6000))
+  expect player.press("5{down}\r").contains("0/12 pinions, 18d 0h left")
+  for at, count in [12, 10, 11] {
+    shop.make_pieces(edit player.state.shop, Tool.all[at], count)
+  }
+
+  player.state.run_hour()
+  expect player.press(each("1", "5"))
+    .contains("Longcase clock, 14 µm: 12/12 arbors, 10/12 wheels, 11/12 pinions, 17d 23h left")
+  expect squeezed(player.press("1"))
+    .contains("│ clock arbor ░░░░░░ ││ 14 µm wheel ░░░░░░ ││ 14 µm pinion")
+  expect player.press("2").count("making") == 3
+}
+
+test "the floor tells of a delivery at the deadline" {
+  var player = Player.in_shop(shop.at_the_last_pinion(:mantel, 18))
+  player.state.run_hour()
+  expect player.news()[0] == "day 17 00:00 Delivered the mantel clock, for $6,000!"
+  expect player.press("").contains("Clock no. 2: 8/12 arbors, 8/12 wheels, 8/12 pinions")
+}
+
+test "the floor tells of a lapse, and of the ordinary clock that its pieces finish" {
+  var player = Player.in_shop(shop.at_the_last_pinion(:mantel, 19))
+  player.state.run_hour()
+  expect player.news() == [
+    "day 17 00:00 Clock no. 2 is ticking!",
+    "day 17 00:00 The commission for a mantel clock has lapsed.",
+  ]
+  expect player.press("").contains("Clock no. 3: 8/12 arbors, 8/12 wheels, 7/12 pinions")
+}
+
+test "the news and the ledger call a commission's piece scrap, even within 24 µm" {
+  var player = Player.in_shop(shop.with_a_clock(6000, reading: 14))
+  _ = player.press("5{down}\r")
+  player.state.run_hour()
+  shop.end_job(edit player.state.shop, :lathe, 15)
+  expect player.news()[0] == "day 1 01:00 Scrap from the lathe: a clock arbor at 15 µm, over 14."
+  expect player.press("4").contains("15 µm as cut, scrapped")
+  shop.add_news(edit player.state.shop, [scrapped_axle])
+  expect player.news()[0].contains("Scrap ×2")
+}
+
+test "the foreman says to press r for a machine that's too loose for the commission" {
+  var player = Player.in_shop(shop.with_a_clock(20_000, reading: 12, wear_limit: 1))
+  expect player.press("5{down}{down}\r1")
+    .contains("Foreman: The lathe reads over the commission's 11 µm. Select it and press r.")
+  expect player.press("r").contains("Foreman: The drill reads over")
+  expect player.press("{right}r")
+    .contains("The grinder reads over the commission's 11 µm. Select it and press r.")
 }
