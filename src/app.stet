@@ -12,7 +12,7 @@ pub table Page | key: Char | titles: [Str; 3]               | keys: Str {
   goods        | '2'       | ["Goods", "Goods", "Goods"]    | "←↑↓→  enter stop or resume the order"
   supplies     | '3'       | ["Supplies", "Sup", "Sup"]     | "↑↓  enter buy"
   ledger       | '4'       | ["Ledger", "Ledger", "Ledg"]   | "↑↓  s/b to its parent screw/bearing  ← back"
-  clocks       | '5'       | ["Clocks", "Clocks", "Clocks"] | "↑↓  enter take"
+  clocks       | '5'       | ["Clocks", "Clocks", "Clocks"] | "↑↓  enter take  x give up"
 }
 
 pub table Speed | factor: Size {
@@ -26,7 +26,7 @@ pub fn Speed.beat(self) -> Duration { 400ms / @factor }
 
 pub fn Speed.next(self) -> Speed { Speed.all[(Int(self) + 1) % Speed.all.size] }
 
-pub type Dialog = help | first_clock(hour: Size) | confirm_quit
+pub type Dialog = help | first_clock(hour: Size) | confirm_quit | confirm_give_up
 
 // In a game with a folder, q only asks for a save. Once that has worked, the game is over.
 pub type Stage = playing | saving_to_quit | saved_and_quit

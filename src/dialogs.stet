@@ -32,12 +32,15 @@ const clock = """
 const pendulum = ["│ o   │", "│  o  │", "│   o │", "│  o  │"]
 
 pub fn show(edit state: App) {
+  // The only answer that changes the shop is a yes to giving up.
   claim identical(state.shop, old state.shop)
+    or (old state.dialog is some(:confirm_give_up) and ui.is_pressed(:char('y')) returned true)
 
   dialog = state.dialog else return
   match dialog {
     :help => notice(edit state, "The Workshop Runs Itself", 80, () => ui.text(help))
     :confirm_quit => confirm_quit(edit state)
+    :confirm_give_up => confirm_give_up(edit state)
     :first_clock(hour) => {
       swing = pendulum[state.shop.hour % pendulum.size]
       notice(edit state, "It ticks!", 50, () => {
@@ -85,6 +88,24 @@ fn confirm_quit(edit state: App) {
     ui.text(explanation)
     if ui.is_pressed(:char('y'), help: "quit") { ui.quit() }
     if ui.is_pressed(:char('n'), help: "stay") or ui.is_pressed(:escape) { state.dialog = none }
+    ui.key_help()
+  })
+}
+
+fn confirm_give_up(edit state: App) {
+  open = state.shop.commissions.open else panic("the shop waits while it asks")
+  title = "Give up the {open.commission.design.title}?"
+  ui.dialog("give up", title, width: :fixed(50), gap: 1, () => {
+    ui.text(
+      "There will be no fee, and the outlay isn't returned. Its pieces will count toward ordinary clocks."
+    )
+    if ui.is_pressed(:char('y'), help: "give up") {
+      state.shop.give_up()
+      state.dialog = none
+    }
+
+    if ui.is_pressed(:char('n'), help: "keep it") or ui.is_pressed(:escape) { state.dialog = none }
+    if ui.is_pressed(:char('q')) { request_quit(edit state) }
     ui.key_help()
   })
 }

@@ -384,7 +384,7 @@ test "asking to quit and then staying changes nothing, whatever is typed at the 
 
     fill_disk()
     press(game, "q", question)
-    game.type_text("+ar-=i\r\x1b[A\x1b[Cs f?q2")
+    game.type_text("+ar-=i\r\x1b[A\x1b[Cs f?qx2")
     wait(save_interval)
     expect screen(game).contains(question)
     game.type_text(answer)

@@ -11,8 +11,10 @@ import ./widgets
 
 // This runs again after every key or timer, so the state only changes inside a handler.
 pub fn show(edit state: App) {
-  // The shop waits while it asks whether to quit.
-  claim if old state.dialog is some(:confirm_quit) { state.shop.hour == old state.shop.hour }
+  // The shop waits while it asks whether to quit, or to give up.
+  claim if old state.dialog is some(:confirm_quit | :confirm_give_up) {
+    state.shop.hour == old state.shop.hour
+  }
 
   if state.is_running() and ui.every("hour", state.speed.beat()) { state.run_hour() }
 
@@ -36,6 +38,10 @@ pub fn show(edit state: App) {
   if ui.is_pressed(:char('f')) { state.speed = state.speed.next() }
   if ui.is_pressed(:char('q')) { dialogs.request_quit(edit state) }
   if ui.is_pressed(:char('?')) { state.dialog = :help }
+  if state.shop.commissions.open is not none and ui.is_pressed(:char('x')) {
+    state.dialog = :confirm_give_up
+  }
+
   dialogs.show(edit state)
 }
 

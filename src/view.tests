@@ -588,3 +588,31 @@ test "the foreman says to press r for a machine that's too loose for the commiss
   expect player.press("{right}r")
     .contains("The grinder reads over the commission's 11 µm. Select it and press r.")
 }
+
+test "x asks while the shop waits, and declining changes nothing" {
+  var player = Player.in_shop(shop.with_a_clock(30_000))
+  _ = player.press("5\r{each(Page.all).key}")
+  screen_before = player.watch(1s)
+  shop_before = bytes.encode(player.state.shop)
+  expect player.press("x").contains("Give up the mantel clock?")
+  _ = player.press("+ar\r{down}x f?2")
+  expect player.watch(2s).contains("Give up the mantel clock?")
+  expect player.press(each("n", "\x1b")) == screen_before
+  expect bytes.encode(player.state.shop) == shop_before
+}
+
+test "y gives the commission up, and another can be taken at once" {
+  var player = Player.in_shop(shop.with_a_clock(22_000))
+  expect not player.press("5x").contains("Give up")
+  expect player.press("{down}{down}\rxy").contains("No commission is open.")
+  expect player.press("{up}{up}\r").contains("Mantel clock, 18 µm: 0/12 arbors")
+  expect player.news()[0] == "day 1 00:00 The commission for a regulator has lapsed."
+  expect player.state.shop.books.money == 0
+}
+
+test "q at that question asks to quit, and its y doesn't give the commission up" {
+  var player = Player.in_shop(shop.on_day_131())
+  expect player.press("5\rxq").contains("Close the shop for good?")
+  _ = player.press("y")
+  expect player.session.has_quit() and player.state.shop.commissions.open is not none
+}
