@@ -12,7 +12,7 @@ pub table Page | key: Char | titles: [Str; 3]               | keys: Str {
   goods        | '2'       | ["Goods", "Goods", "Goods"]    | "←↑↓→  enter stop or resume the order"
   supplies     | '3'       | ["Supplies", "Sup", "Sup"]     | "↑↓  enter buy"
   ledger       | '4'       | ["Ledger", "Ledger", "Ledg"]   | "↑↓  s/b to its parent screw/bearing  ← back"
-  clocks       | '5'       | ["Clocks", "Clocks", "Clocks"] | "↑↓  enter take  x give up"
+  clocks       | '5'       | ["Clocks", "Clocks", "Clocks"] | "↑↓  enter take or open  ← back  x give up"
 }
 
 pub table Speed | factor: Size {
@@ -31,6 +31,10 @@ pub type Dialog = help | first_clock(hour: Size) | confirm_quit | confirm_give_u
 // In a game with a folder, q only asks for a save. Once that has worked, the game is over.
 pub type Stage = playing | saving_to_quit | saved_and_quit
 
+// The cursor on the Clocks page. `clock` is a position among the deliveries, oldest first, so the
+// cursor stays on its clock when another is delivered.
+pub type Choice = offer(Design) | delivery(clock: Size) | piece(clock: Size, at: Size)
+
 pub data App {
   shop: Shop,
   has_folder: Bool = false,
@@ -47,7 +51,7 @@ pub data App {
   dial: Dial = :passes,
   good: Good = :hinge,
   upgrade: Upgrade = :hands,
-  design: Design = :mantel,
+  choice: Choice = :offer(:mantel),
   serial: Serial = 0,
   // The parts that the player came through to reach this ancestor.
   trail: List<Serial> = [],
@@ -64,8 +68,16 @@ pub fn App.run_hour(edit self) {
 
 pub fn App.open(edit self, page: Page) {
   @page = page
+  if @choice is not :offer(_) { @choice = :offer(:mantel) }
   if page is :ledger {
     @serial = @shop.ledger.parts.size - 1
     @trail.clear()
   }
+}
+
+// This leaves the cursor on the Clocks page where it is, to come back to.
+pub fn App.open_in_ledger(edit self, serial: Serial) {
+  @page = :ledger
+  @serial = serial
+  @trail.clear()
 }

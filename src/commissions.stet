@@ -23,6 +23,9 @@ pub fn Open.is_complete(self) -> Bool { @pieces.all(serials => serials.size == p
 // The record of a delivered clock.
 pub data Delivery { design: Design, hour: Size, pieces: Pieces }
 
+// Its arbors, then its wheels and then its pinions.
+pub fn Delivery.serials(self) -> List<Serial> { @pieces.flat_map(serials => copy serials) }
+
 pub type Commissions {
   taken: Size = 0,
   pub readonly open: Open? = none,

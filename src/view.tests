@@ -1,5 +1,6 @@
 import bytes
 import ./books { Tally }
+import ./commissions { Design }
 import ./goods { Good }
 import ./machine { Place }
 import ./orders { Dial, Orders }
@@ -182,13 +183,17 @@ test "q on the first clock's notice saves before it leaves" {
 test "no key or size of screen crashes it" (choices: List<u8>, columns: u8, rows: u8) {
   set_time_limit(120s)
   var player = Player()
-  player.session.resize((columns, rows))
-  _ = player.press("")
+  player.mash(choices, (columns, rows))
+}
+
+fn Player.mash(edit self, choices: [u8], size: (Size, Size)) {
+  @session.resize(size)
+  _ = @press("")
   for choice in choices {
-    events = player.session.active_events()
-    player.session.send_event(events[choice % events.size])
-    for _ in 0..5 { player.state.run_hour() }
-    _ = player.press("")
+    events = @session.active_events()
+    @session.send_event(events[choice % events.size])
+    for _ in 0..5 { @state.run_hour() }
+    _ = @press("")
   }
 }
 
@@ -576,6 +581,7 @@ test "the news and the ledger call a commission's piece scrap, even within 24 µ
   shop.end_job(edit player.state.shop, :lathe, 15)
   expect player.news()[0] == "day 1 01:00 Scrap from the lathe: a clock arbor at 15 µm, over 14."
   expect player.press("4").contains("15 µm as cut, scrapped")
+  expect player.press("").contains("Cut for a longcase clock, within 14 µm")
   shop.add_news(edit player.state.shop, [scrapped_axle])
   expect player.news()[0].contains("Scrap ×2")
 }
@@ -615,4 +621,108 @@ test "q at that question asks to quit, and its y doesn't give the commission up"
   expect player.press("5\rxq").contains("Close the shop for good?")
   _ = player.press("y")
   expect player.session.has_quit() and player.state.shop.commissions.open is not none
+}
+
+fn with_mantel_clock() -> Player {
+  var player = Player.in_shop(shop.on_day_131())
+  _ = player.press("5\r")
+  while player.state.shop.commissions.open is not none { player.state.run_hour() }
+  player
+}
+
+fn Player.highlighted(edit self, keys: Str) -> Text {
+  @session.send_keys(keys)
+  squeezed(ui.highlighted_text(@session.render((edit provider) => with ui.View = edit provider {
+    show(edit @state)
+  })))
+}
+
+const end = "\x1b[F"
+
+test "a delivered clock is listed, and leads to each of its parts in the ledger and back" {
+  var player = with_mantel_clock(), shown = List<Text>()
+  expect squeezed(player.press("")).contains("│ mantel clock day 140 04:00 17 µm │")
+  _ = player.press("{down.repeat(4)}\r")
+  for _ in 0..36 {
+    screen = player.press("\r")
+    expect screen.contains("In the mantel clock of day 140 04:00")
+    shown.push(
+      squeezed(
+        screen.lines()[2].cut_text("││").1?.cut_text("generation").0 else panic("no part is shown")
+      )
+    )
+    expect player.press("s{left}{left}{down}").contains("Its parts")
+  }
+
+  expect shown[0] == "#310 arbor" and shown[35] == "#355 pinion" and Set.of(shown).size == 36
+  for name in ["arbor", "wheel", "pinion"] {
+    expect shown.count(part => part.ends_with(name)) == 12
+  }
+}
+
+// Delivers a clock in the next hour, from machines with this error.
+fn Player.deliver(edit self, design: Design, error: Int) {
+  @state.shop.take_commission(design)
+  for tool in Tool.all {
+    shop.set_reading(edit @state.shop, tool, error)
+    shop.make_pieces(edit @state.shop, tool, 12)
+  }
+
+  @state.run_hour()
+}
+
+test "every clock is listed, newest first, and the cursor stays on its clock" {
+  var player = Player.in_shop(shop.with_a_clock(100_000))
+  for at in 0..20 { player.deliver(Design.all[at % 4], 2 + at % 7) }
+  screen = squeezed(player.press("5"))
+  expect screen.cut_text("chronometer day 1 20:00 7 µm").1 is some(below)
+    and below.contains("regulator day 1 19:00 6 µm")
+
+  _ = player.press(down.repeat(3))
+  for at in reverse 0..20 {
+    row = "{Design.all[at % 4].title} {widgets.date(at + 1)} {2 + at % 7} µm"
+    expect player.highlighted(down).ends_with(row)
+  }
+
+  player.deliver(:mantel, 18)
+  expect player.highlighted("").ends_with("mantel clock day 1 01:00 2 µm")
+  expect player.press("\r{end}\r").contains("In the mantel clock of day 1 01:00")
+  expect player.highlighted("{left}{left}{up.repeat(20)}")
+    .ends_with("mantel clock day 1 21:00 18 µm")
+  expect player.press(up).contains("▶ chronometer") and player.state.shop.commissions.open is none
+}
+
+test "the ledger only goes back to a clock that the player came from" {
+  var player = with_mantel_clock()
+  expect player.press("{down.repeat(4)}\r\r4{left}").contains("Pedigree")
+  expect player.press("5").contains("▶ mantel clock")
+}
+
+test "the ledger says what became of a piece that's in no delivered clock" {
+  var player = Player.in_shop(shop.with_a_clock(12_000))
+  _ = player.press("5{down}\r")
+  shop.make_pieces(edit player.state.shop, :drill, 1)
+  expect player.press("4").contains("Set aside for the longcase clock")
+  screen = player.press("xy5\r4")
+  expect screen.contains("8 µm as cut, fit for a clock")
+  expect screen.contains("Cut for a longcase clock that lapsed")
+}
+
+test "a clock fits the page and the ledger on the last day that the header fits" {
+  var player = Player.with_figures(9_999_999, 6000, Tally { sold: 12 })
+  player.deliver(:longcase, 14)
+  expect squeezed(player.press("5")).contains("│ longcase clock day 9999999 01:00 14 µm │")
+  expect player.press("{down.repeat(4)}\r\r").contains("In the longcase clock of day 9999999 01:00")
+}
+
+test "no key or size of screen crashes it once there are commissions" (
+  choices: List<u8>,
+  columns: u8,
+  rows: u8,
+) {
+  set_time_limit(120s)
+  var player = Player.in_shop(shop.with_a_clock(100_000))
+  for _ in 0..2 { player.deliver(:mantel, 8) }
+  _ = player.press("5\r{down.repeat(4)}")
+  player.mash(choices, (columns, rows))
 }

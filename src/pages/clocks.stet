@@ -1,17 +1,22 @@
-// The commissions that are on offer, and the one that's open.
+// The commissions that are on offer, the one that's open, and the clocks that were delivered.
 import extra/term_ui as ui
 import extra/tui { Style }
 import ./bulletin
-import ../app { App }
+import ./pedigree
+import ../app { App, Choice }
 import ../commissions { Design }
+import ../parts { Serial }
 import ../shop { Shop }
 import ../widgets
 
 pub fn show(edit state: App) {
   ui.panel("Commissions", height: :fit, padding: (1, 0), () => {
-    columns("  Commission", ["Tolerance", "Days", "Outlay", "Fee"], widgets.strong)
-    for design in Design.all { offer_row(state.shop, design, design == state.design) }
-    (text, style) = prospect(state.shop, state.design)
+    offer_columns("  Commission", ["Tolerance", "Days", "Outlay", "Fee"], widgets.strong)
+    for design in Design.all {
+      offer_row(state.shop, design, state.choice == :offer(design))
+    }
+
+    (text, style) = prospect(state.shop, state.choice)
     ui.label(text, style: style)
   })
 
@@ -19,15 +24,118 @@ pub fn show(edit state: App) {
     " {bulletin.commission_goal(state.shop) else "No commission is open."}",
     style: widgets.strong,
   )
-  ui.spacer()
 
-  state.design = Design.all[widgets.step(Int(state.design), Design.all.size, :up, :down)]
-  if state.shop.refusal(state.design) is none and ui.is_pressed(:enter) {
-    state.shop.take_commission(state.design)
+  // These come before the lists, so that Up can leave the top of one.
+  match state.choice {
+    :offer(design) => offer_keys(edit state, design)
+    :delivery(clock) => delivery_keys(edit state, clock)
+    :piece(clock, at) => piece_keys(edit state, clock, at)
+  }
+
+  ui.row(height: :fill, () => {
+    ui.panel("Delivered", width: :fill, padding: (1, 0), () => deliveries(edit state))
+    ui.panel("Its parts", width: :fixed(28), padding: (1, 0), () => pieces(edit state))
+  })
+}
+
+fn offer_keys(edit state: App, design: Design) {
+  delivered = state.shop.commissions.delivered.size
+  if design == Design.all.last() and delivered > 0 and ui.is_pressed(:down) {
+    state.choice = :delivery(delivered - 1)
+    return
+  }
+
+  state.choice = :offer(Design.all[widgets.step(Int(design), Design.all.size, :up, :down)])
+  if state.shop.refusal(design) is none and ui.is_pressed(:enter) {
+    state.shop.take_commission(design)
   }
 }
 
-fn columns(title: Str, values: [Text; 4], style: Style) {
+fn delivery_keys(edit state: App, clock: Size) {
+  is_newest = clock == state.shop.commissions.delivered.size - 1
+  if ui.is_pressed(:left) or (is_newest and ui.is_pressed(:up)) {
+    state.choice = :offer(:chronometer)
+  }
+
+  if ui.is_pressed(:enter) or ui.is_pressed(:right) { state.choice = :piece(clock, 0) }
+}
+
+fn piece_keys(edit state: App, clock: Size, at: Size) {
+  if ui.is_pressed(:left) { state.choice = :delivery(clock) }
+  if ui.is_pressed(:enter) {
+    state.open_in_ledger(state.shop.commissions.delivered[clock].serials()[at])
+  }
+}
+
+fn deliveries(edit state: App) {
+  count = state.shop.commissions.delivered.size
+  if count == 0 {
+    return ui.label("No commission has been delivered yet.", style: widgets.muted)
+  }
+
+  newest = count - 1
+  delivery_columns("Clock", "Date", "Worst", widgets.strong)
+  match state.choice {
+    :offer(_) => first_rows(count, row => delivery_row(state.shop, newest - row))
+    :delivery(clock) => {
+      row = ui.list(
+        "clocks",
+        count,
+        newest - clock,
+        takes_focus: false,
+        row => delivery_row(state.shop, newest - row),
+      )
+      state.choice = :delivery(newest - row)
+    }
+    :piece(clock, _) => delivery_row(state.shop, clock)
+  }
+}
+
+fn pieces(edit state: App) {
+  match state.choice {
+    :offer(_) => if not state.shop.commissions.delivered.is_empty() {
+      ui.text("Go down past the offers to choose a clock.", style: widgets.muted)
+    }
+    :delivery(clock) => {
+      serials = state.shop.commissions.delivered[clock].serials()
+      first_rows(serials.size, row => piece_row(state.shop, serials[row]))
+    }
+    :piece(clock, at) => {
+      serials = state.shop.commissions.delivered[clock].serials()
+      row = ui.list(
+        "pieces",
+        serials.size,
+        at,
+        takes_focus: false,
+        row => piece_row(state.shop, serials[row]),
+      )
+      state.choice = :piece(clock, row)
+    }
+  }
+}
+
+// As much as there's room for of a list that the cursor isn't in.
+fn first_rows(count: Size, draw: fn(Size)) {
+  ui.with_size((_, rows) => for row in 0..min(count, rows) { draw(row) })
+}
+
+fn delivery_row(workshop: Shop, clock: Size) {
+  delivery = workshop.commissions.delivered[clock]
+  worst = delivery.serials().map(serial => workshop.ledger.parts[serial].error).max()
+    else panic("a clock has parts")
+  delivery_columns(delivery.design.title, widgets.date(delivery.hour), "{worst} µm", widgets.plain)
+}
+
+fn delivery_columns(kind: Str, date: Str, worst: Str, style: Style) {
+  ui.label(kind.pad_end(17) + date.pad_end(20) + worst.pad_start(5), style: style)
+}
+
+fn piece_row(workshop: Shop, serial: Serial) {
+  part = workshop.ledger.parts[serial]
+  ui.label(pedigree.name(serial, part).pad_end(17) + "{part.error} µm".pad_start(5))
+}
+
+fn offer_columns(title: Str, values: [Text; 4], style: Style) {
   ui.row(style: style, () => {
     ui.label(title, width: :fixed(18))
     for value in values { ui.label(value, align: :right, width: :fixed(12)) }
@@ -35,7 +143,7 @@ fn columns(title: Str, values: [Text; 4], style: Style) {
 }
 
 fn offer_row(workshop: Shop, design: Design, is_selected: Bool) {
-  columns(
+  offer_columns(
     "{if is_selected { "▶" } else { " " }} {design.title}",
     [
       "{design.tolerance} µm",
@@ -48,7 +156,13 @@ fn offer_row(workshop: Shop, design: Design, is_selected: Bool) {
 }
 
 // What Enter would do, or why it wouldn't.
-fn prospect(workshop: Shop, design: Design) -> (Text, Style) {
+fn prospect(workshop: Shop, choice: Choice) -> (Text, Style) {
+  design = match choice {
+    :offer(offered) => offered
+    :delivery(_) => return ("Enter goes to this clock's parts.", widgets.plain)
+    :piece(_, _) => return ("Enter shows this part in the Ledger.", widgets.plain)
+  }
+
   refusal = workshop.refusal(design)
     else return ("Enter takes it, and pays its outlay, which is never returned.", widgets.plain)
   reason: Text = match refusal {

@@ -1,6 +1,7 @@
 // The ledger: every part that the shop has had, and the family tree of the one that's selected.
 import extra/term_ui as ui
 import ../app { App }
+import ../commissions { Commissions }
 import ../ledger { Ledger, Part }
 import ../parts { Serial, Slot }
 import ../widgets
@@ -21,13 +22,21 @@ pub fn show(edit state: App) {
       "Pedigree",
       width: :fill,
       padding: (1, 0),
-      () => details(state.shop.ledger, state.serial),
+      () => details(state.shop.ledger, state.shop.commissions, state.serial),
     )
   })
 
   if ui.is_pressed(:char('s')) { visit_parent(edit state, :screw) }
   if ui.is_pressed(:char('b')) { visit_parent(edit state, :bearing) }
-  if ui.is_pressed(:left) and state.trail.pop() is some(child) { state.serial = child }
+  if ui.is_pressed(:left) { go_back(edit state) }
+}
+
+fn go_back(edit state: App) {
+  if state.trail.pop() is some(child) {
+    state.serial = child
+  } else if state.choice is :piece(_, _) {
+    state.page = :clocks
+  }
 }
 
 fn visit_parent(edit state: App, slot: Slot) {
@@ -36,20 +45,20 @@ fn visit_parent(edit state: App, slot: Slot) {
   state.serial = maker.setup.part(slot).serial
 }
 
-fn name(serial: Serial, part: Part) -> Text {
+pub fn name(serial: Serial, part: Part) -> Text {
   match part.kind {
     :machine_part(slot) => "#{serial} {slot.name}"
     :clock_part(good) | :commissioned_part(good, _) => "#{serial} {good.name}"
   }
 }
 
-fn details(records: Ledger, serial: Serial) {
+fn details(records: Ledger, clocks: Commissions, serial: Serial) {
   part = records.parts[serial]
   widgets.pair(name(serial, part), "generation {part.generation}", widgets.strong)
   :cut(maker) = part.origin else return ui.label("It came with the shop, at {part.error} µm.")
   ui.label("Cut on the {maker.tool.name}, {widgets.date(maker.hour)}")
   ui.label("{part.origin.error()} µm as cut, {fate(part)}")
-  ui.label("")
+  ui.label(clock_of(clocks, serial, part), style: widgets.accent)
   ui.label("Made by these, as worn as they were:", style: widgets.muted)
   ancestors(records, part, "", 1)
 }
@@ -62,6 +71,22 @@ fn fate(part: Part) -> Text {
   }
 
   if part.error <= tolerance { "fit for a clock" } else { "scrapped" }
+}
+
+// This is empty for a part that wasn't made for a commission.
+fn clock_of(clocks: Commissions, serial: Serial, part: Part) -> Text {
+  :commissioned_part(_, design) = part.kind else return ""
+  if part.error > design.tolerance {
+    return "Cut for a {design.title}, within {design.tolerance} µm"
+  }
+
+  if clocks.open is some(open) and open.pieces.any(serials => serials.has(serial)) {
+    return "Set aside for the {design.title}"
+  }
+
+  clock = clocks.delivered.last_where(each => each.pieces.any(serials => serials.has(serial)))
+    else return "Cut for a {design.title} that lapsed"
+  "In the {design.title} of {widgets.date(clock.hour)}"
 }
 
 fn ancestors(records: Ledger, child: Part, indent: Str, depth: Size) {
