@@ -14,8 +14,10 @@ const help = """
     parents, but the bench is slow, and all three machines share it.
   • A job goes only to a machine whose last inspection says it can meet
     the tolerance. If that's out of date, you get scrap.
+  • After your first clock, page 5 offers commissions for finer ones. You
+    pay an outlay, and earn the fee if the clock is ready in time.
 
-  To begin, press Enter, then + twice for 5 hand passes, and a to set all three machines. Keys 1 to 4 change the page, and ? brings this back.
+  To begin, press Enter, then + twice for 5 hand passes, and a to set all three machines. Keys 1 to 5 change the page, and ? brings this back.
   """
 
 const no_folder =
@@ -49,6 +51,7 @@ pub fn show(edit state: App) {
           "Three wobbly machines have bred a clock, on {widgets.date(hour)}. Can you keep them true?",
           align: :center,
         )
+        ui.text("Press Enter and then 5, for commissions to make finer clocks.", align: :center)
       })
     }
   }

@@ -172,6 +172,19 @@ test "the first clock is celebrated, and the shop carries on" {
   expect player.press("\r1").contains("Clock no. 2:")
 }
 
+test "the first clock's notice and the help say how to find commissions" {
+  var player = clockmaker()
+  screen = player.press("")
+  for text in ["Press Enter and then 5, for commissions", "finer clocks.", "enter carry on"] {
+    expect screen.contains(text)
+  }
+
+  expect player.press("\r5").contains("Commissions")
+  _ = player.press("?")
+  expect player.help_text().contains("page 5 offers commissions")
+    and player.help_text().contains("Keys 1 to 5")
+}
+
 test "q on the first clock's notice saves before it leaves" {
   var player = clockmaker()
   player.state.has_folder = true
