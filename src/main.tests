@@ -199,12 +199,16 @@ test "an autosave survives a kill, and whatever fails in a later save" with scen
   })
 }
 
+fn write_save(workshop: Shop) {
+  encoded = bytes.encode(workshop)
+  write_file("shop/workshop.save", concat([crc.crc32(0, encoded).be_bytes(), encoded]))
+}
+
 // Opens a shop that was saved at day 11 00:00.
 fn start_at_day_11() -> HostProcess {
   var workshop = Shop(1)
   for _ in 0..240 { workshop.run_hour() }
-  encoded = bytes.encode(workshop)
-  write_file("shop/workshop.save", concat([crc.crc32(0, encoded).be_bytes(), encoded]))
+  write_save(workshop)
   game = start_command("shop", has_terminal: true)
   press(game, "", "day 11 0")
   game
@@ -417,5 +421,46 @@ test "a long reason doesn't push the last save or the keys out of the question" 
     for text in ["has never been saved", "the disk is full", "y quit", "n stay"] {
       expect screen(game).contains(text)
     }
+  })
+}
+
+// Opens the saved shop, types these keys, and quits once it shows this date.
+fn play_until(keys: Str, date: Str) {
+  game = start_command("shop", has_terminal: true)
+  press(game, "", "q quit")
+  game.type_text(keys)
+  while not screen(game).lines()[0].contains(date) { wait(300ms) }
+  quit(game)
+}
+
+test "a commission is delivered just the same if the game is closed along the way" with scenarios {
+  set_time_limit(120s)
+  scenarios.run(main, autostart: false, () => {
+    write_save(shop.on_day_131())
+    play_until("5\r", "day 135 00:00")
+    expect saved_shop().hour == 24 * 134
+    play_until("", "day 140 04:00")
+
+    var never_closed = shop.on_day_131()
+    never_closed.take_commission(:mantel)
+    while never_closed.hour < 24 * 139 + 4 { never_closed.run_hour() }
+    expect bytes.encode(saved_shop()) == bytes.encode(never_closed)
+
+    game = start_command("shop", has_terminal: true)
+    press(game, " 5", "17 µm")
+    expect screen(game).contains("$40,015")
+    press(game, "{"\x1b[B".repeat(4)}\r\r", "#310 arbor")
+    press(game, "", "In the mantel clock of day 140 04:00")
+    quit(game)
+  })
+}
+
+test "q at the question of giving up saves the shop with its commission" with scenarios {
+  scenarios.run(main, autostart: false, () => {
+    write_save(shop.on_day_131())
+    game = start_command("shop", has_terminal: true)
+    press(game, " 5\rx", "Give up the mantel clock?")
+    quit(game)
+    expect saved_shop().commissions.open is not none
   })
 }

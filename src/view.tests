@@ -205,7 +205,12 @@ fn Player.mash(edit self, choices: [u8], size: (Size, Size)) {
   for choice in choices {
     events = @session.active_events()
     @session.send_event(events[choice % events.size])
-    for _ in 0..5 { @state.run_hour() }
+
+    // The game is proved to wait at this question, so its commission can't lapse behind it.
+    if @state.dialog is not some(:confirm_give_up) {
+      for _ in 0..5 { @state.run_hour() }
+    }
+
     _ = @press("")
   }
 }
