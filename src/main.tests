@@ -424,22 +424,21 @@ test "a long reason doesn't push the last save or the keys out of the question" 
   })
 }
 
-// Opens the saved shop, types these keys, and quits once it shows this date.
-fn play_until(keys: Str, date: Str) {
+// Opens the saved shop, types these keys, and quits at this hour.
+fn play_until(keys: Str, hour: Int) {
   game = start_command("shop", has_terminal: true)
   press(game, "", "q quit")
   game.type_text(keys)
-  while not screen(game).lines()[0].contains(date) { wait(300ms) }
+  while hour_shown(game) < hour { wait(200ms * (hour - hour_shown(game))) }
   quit(game)
 }
 
 test "a commission is delivered just the same if the game is closed along the way" with scenarios {
-  set_time_limit(120s)
   scenarios.run(main, autostart: false, () => {
     write_save(shop.on_day_131())
-    play_until("5\r", "day 135 00:00")
+    play_until("5\r", 24 * 134)
     expect saved_shop().hour == 24 * 134
-    play_until("", "day 140 04:00")
+    play_until("", 24 * 139 + 4)
 
     var never_closed = shop.on_day_131()
     never_closed.take_commission(:mantel)
