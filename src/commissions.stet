@@ -27,13 +27,47 @@ pub data Delivery { design: Design, hour: Size, pieces: Pieces }
 pub fn Delivery.serials(self) -> List<Serial> { @pieces.flat_map(serials => copy serials) }
 
 pub type Commissions {
-  taken: Size = 0,
+  pub readonly taken: Size = 0,
   pub readonly open: Open? = none,
   // These are oldest first.
   pub readonly delivered: List<Delivery> = [],
 }
+  // A delivered clock has twelve of each, and an open one has no more.
+  claim every clock in @delivered {
+    every serials in clock.pieces { serials.size == 12 and is_rising(serials) }
+  }
+  claim if @open is some(open) {
+    open.commission.number == @taken
+      and every serials in open.pieces { serials.size <= 12 and is_rising(serials) }
+  }
+  // No part is in two clocks, since each clock's are younger than those of the one before.
+  claim every i in 1..@delivered.size { follows(@delivered[i - 1].pieces, @delivered[i].pieces) }
+  claim if @open is some(open) and @delivered.last() is some(clock) {
+    follows(clock.pieces, open.pieces)
+  }
+  claim every method { keeps_deliveries(old @delivered, @delivered) }
+
+spec fn is_rising(serials: [Serial]) -> Bool {
+  every i in 1..serials.size { serials[i - 1] < serials[i] }
+}
+
+spec fn follows(before: Pieces, after: Pieces) -> Bool {
+  every i in 0..3 {
+    if before[i].last() is some(last) and after[i].first() is some(first) { last < first }
+  }
+}
+
+// No delivered clock's record is changed or lost.
+pub spec fn keeps_deliveries(before: [Delivery], after: [Delivery]) -> Bool {
+  before.size <= after.size and every i in 0..before.size { after[i] == before[i] }
+}
 
 pub Commissions is Bytes
+
+// Nor is one changed or lost by being turned into bytes and back.
+pub proof fn reads_back(commissions: Commissions) {
+  claim bytes.try_decode<Commissions>(bytes.encode(commissions)) == commissions
+}
 
 pub fn Commissions.new() -> Commissions { Commissions {} }
 
@@ -55,6 +89,13 @@ pub fn Commissions.wanted_from(self, tool: Tool) -> Commission? {
 
 pub fn Commissions.set_aside(edit self, tool: Tool, serial: Serial) {
   require @wanted_from(tool) is not none
+  proved require if @open is some(open) {
+    every earlier in open.pieces[Int(tool)] { earlier < serial }
+  }
+
+  proved require every clock in @delivered {
+    every earlier in clock.pieces[Int(tool)] { earlier < serial }
+  }
 
   if edit @open is some(open) { open.pieces[Int(tool)].push(serial) }
 }

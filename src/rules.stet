@@ -2,11 +2,33 @@
 // check, so that one slip can't change both.
 part of shop
 
-// What the job that ends on this machine has earned, going by the machine's real parts as it ends.
-spec fn owed(before: Shop, after: Shop, tool: Tool) -> Int {
-  :for_sale(good) = before.station(tool).machine.ending_job() else return 0
+spec fn part_from(tool: Tool) -> Good {
+  match tool {
+    :lathe => :arbor
+    :drill => :wheel
+    :grinder => :pinion
+  }
+}
+
+// What the job that ends on this machine has made, if that's for sale and within its tolerance,
+// going by the machine's real parts as it ends.
+spec fn good_sold(before: Shop, after: Shop, tool: Tool) -> Good? {
   real = after.station(tool).machine.real_parts()
-  if real.screw.error + real.bearing.error <= good.tolerance { good.price } else { 0 }
+  error = real.screw.error + real.bearing.error
+  match before.station(tool).machine.ending_job() {
+    some(:for_sale(good)) if error <= good.tolerance => good
+    some(:commissioned(commission)) if error <= commission.design.tolerance => part_from(tool)
+    else => none
+  }
+}
+
+spec fn owed(before: Shop, after: Shop, tool: Tool) -> Int {
+  if good_sold(before, after, tool) is some(good) { good.price } else { 0 }
+}
+
+// How many of this good the first few machines have sold.
+spec fn pieces_sold(before: Shop, after: Shop, good: Good, machines: Int) -> Int {
+  Tool.all.count(tool => Int(tool) < machines and good_sold(before, after, tool) == good)
 }
 
 spec fn leaves_others(before: Shop, after: Shop, tool: Tool) -> Bool {
@@ -19,6 +41,7 @@ spec fn leaves_others(before: Shop, after: Shop, tool: Tool) -> Bool {
 spec fn part_made(before: Shop, tool: Tool) -> Kind? {
   match before.station(tool).machine.ending_job() {
     some(:replacement(place, _)) => :machine_part(place.slot)
+    some(:commissioned(commission)) => :commissioned_part(part_from(tool), commission.design)
     some(:for_sale(good)) if good is :arbor | :wheel | :pinion => :clock_part(good)
     else => none
   }
@@ -138,4 +161,87 @@ spec fn only_wears_or_renews(before: Station, after: Station) -> Bool {
         and after.machine.activity == :fitting(slot)
     }
   }
+}
+
+spec fn are_good_for(design: Design, pieces: Pieces, records: [Part]) -> Bool {
+  every i in 0..3 {
+    every serial in pieces[i] {
+      serial < records.size
+        and records[serial].kind == :commissioned_part(part_from(Tool.all[i]), design)
+        and records[serial].error <= design.tolerance
+    }
+  }
+}
+
+// This machine was short of its twelve, and has ended a job for the open commission with a good
+// piece.
+spec fn is_piece_made(before: Shop, after: Shop, tool: Tool) -> Bool {
+  open = before.commissions.open else return false
+  before.station(tool).machine.ending_job() == :commissioned(open.commission)
+    and good_sold(before, after, tool) is not none
+    and open.pieces[Int(tool)].size < 12
+}
+
+// Nothing about the commissions has changed, unless it's the pieces that are set aside.
+spec fn keeps_commission(before: Shop, after: Shop) -> Bool {
+  after.commissions.delivered == before.commissions.delivered
+    and after.commissions.open?.commission == before.commissions.open?.commission
+    and after.commissions.open?.deadline == before.commissions.open?.deadline
+}
+
+// This part, if there is one, has been set aside from this machine, and no other has.
+spec fn gains_piece(before: Shop, after: Shop, tool: Tool, piece: Int?) -> Bool {
+  was = before.commissions.open else return true
+  now = after.commissions.open else return false
+  (had, has) = (was.pieces[Int(tool)], now.pieces[Int(tool)])
+  serial = piece else return has == had
+  has.size == had.size + 1 and has[..had.size] == had and has[had.size] == serial
+}
+
+// The open commission has gained the good pieces that the first few machines made for it.
+spec fn gains_pieces(before: Shop, after: Shop, machines: Int) -> Bool {
+  keeps_commission(before, after) and every tool: Tool {
+    is_made = Int(tool) < machines and is_piece_made(before, after, tool)
+    serial = before.ledger.parts.size + parts_made(before, Int(tool))
+    gains_piece(before, after, tool, if is_made { serial } else { none })
+  }
+}
+
+spec fn has_all_36(open: Open) -> Bool {
+  open.pieces[0].size == 12 and open.pieces[1].size == 12 and open.pieces[2].size == 12
+}
+
+spec fn fee_due(shop: Shop) -> Int {
+  if shop.commissions.open is some(open) and has_all_36(open) {
+    open.commission.design.fee
+  } else {
+    0
+  }
+}
+
+// A commission that has all its pieces is recorded as a clock, and closed. Any other is closed at
+// its deadline, and not before.
+spec fn settles(before: Shop, after: Shop) -> Bool {
+  (was, now) = (before.commissions, after.commissions)
+  if was.open is some(open) and has_all_36(open) {
+    now.open is none
+      and now.delivered.size == was.delivered.size + 1
+      and now.delivered[was.delivered.size].design == open.commission.design
+      and now.delivered[was.delivered.size].hour == before.hour
+      and now.delivered[was.delivered.size].pieces == open.pieces
+  } else if was.open is some(open) and before.hour < open.deadline {
+    now.open == was.open and now.delivered == was.delivered
+  } else {
+    now.open is none and now.delivered == was.delivered
+  }
+}
+
+spec fn is_settled(shop: Shop) -> Bool {
+  if shop.commissions.open is some(open) { shop.hour < open.deadline and not has_all_36(open) }
+}
+
+// How many of a machine's good clock parts are in no delivered clock, and aren't set aside.
+spec fn unclaimed(shop: Shop, tool: Tool) -> Int {
+  set_aside = if shop.commissions.open is some(open) { open.pieces[Int(tool)].size } else { 0 }
+  shop.books.tally(part_from(tool)).sold - 12 * shop.commissions.delivered.size - set_aside
 }

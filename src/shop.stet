@@ -5,7 +5,7 @@ part rules
 import bytes { Bytes }
 import random
 import ./books { Books }
-import ./commissions { Commission, Commissions, Design }
+import ./commissions { Commission, Commissions, Design, Open, Pieces }
 import ./goods { Good, pieces_per_clock }
 import ./ledger { Kind, Ledger, Maker, Part }
 import ./machine { Job, Machine, Place }
@@ -75,7 +75,30 @@ pub type Shop {
         or spare.stage.part() != other.stage.part()
     }
   }
+  // A commission's pieces are parts in the ledger, of the right kind and within its tolerance.
+  claim every clock in @commissions.delivered {
+    are_good_for(clock.design, clock.pieces, @ledger.parts)
+  }
+  claim if @commissions.open is some(open) {
+    are_good_for(open.commission.design, open.pieces, @ledger.parts)
+  }
+  // No job is for a commission that's yet to be taken.
+  claim every station in @stations {
+    if station.machine.activity is :cutting(:commissioned(commission)) {
+      commission.number <= @commissions.taken
+    }
+  }
   claim every method { ledger.keeps_records(old @ledger.parts, @ledger.parts) }
+  claim every method {
+    commissions.keeps_deliveries(old @commissions.delivered, @commissions.delivered)
+  }
+  // A commission is never left open once it's complete, or its time is up.
+  claim every pub method {
+    if is_settled(old self) { is_settled(self) }
+  }
+  claim every pub method except [run_hour, take_commission, give_up] {
+    identical(@commissions, old @commissions)
+  }
   // The player only gives orders, and never touches a machine.
   claim every pub method except [run_hour] {
     every i in 0..3 { identical(@stations[i].machine, (old @stations)[i].machine) }
@@ -164,6 +187,10 @@ pub fn Shop.ordinary_pieces(self, tool: Tool) -> Size {
 
 // How many ordinary clocks the shop has finished.
 pub fn Shop.clocks(self) -> Size {
+  // They take twelve each of the good parts that no commission has.
+  claim every tool: Tool { 12 * result <= unclaimed(self, tool) }
+  claim any tool: Tool { unclaimed(self, tool) < 12 * (result + 1) }
+
   min(@ordinary_pieces(:lathe), min(@ordinary_pieces(:drill), @ordinary_pieces(:grinder)))
     / pieces_per_clock
 }
@@ -177,12 +204,27 @@ pub fn Shop.refusal(self, design: Design) -> Refusal? {
 pub fn Shop.take_commission(edit self, design: Design) {
   require @refusal(design) is none
 
+  claim old @commissions.open is none and @commissions.delivered == old @commissions.delivered
+  claim @books.money == old @books.money - design.outlay
+  claim every good: Good { @books.tally(good) == old @books.tally(good) }
+
+  // It starts with no pieces, and no job that's under way is for it.
+  claim @commissions.open is some(open)
+    and open.commission.design == design
+    and open.deadline == @hour + 24 * design.days
+    and (every serials in open.pieces { serials.is_empty() })
+    and every station in @stations {
+      station.machine.activity != :cutting(:commissioned(open.commission))
+    }
+
   @books.pay(design.outlay)
   @commissions.begin(design, @hour)
 }
 
 // Ends the open commission with no fee, which frees its pieces for ordinary clocks.
 pub fn Shop.give_up(edit self) {
+  claim @commissions.open is none and @commissions.delivered == old @commissions.delivered
+
   open = @commissions.open else panic("no commission is open")
   (design, clocks_before) = (open.commission.design, @clocks())
   @commissions.lapse()
@@ -194,7 +236,19 @@ pub fn Shop.run_hour(edit self) {
   // Every piece that's within tolerance is paid for, and no scrap is. `worked` is the shop as its
   // jobs end, since a machine may then be given a new part in the same hour.
   claim last Shop.run_machines(worked) returned _
-    and @books.money == old @books.money + Tool.all.sum(tool => owed(old self, worked, tool))
+    and @books.money
+      == old @books.money + Tool.all.sum(tool => owed(old self, worked, tool)) + fee_due(worked)
+
+  // The open commission gains just the good pieces that were made for it, and is then delivered,
+  // lapses or carries on.
+  claim last Shop.run_machines(worked) returned _
+    and gains_pieces(old self, worked, 3)
+    and settles(worked, self)
+
+  // Each good piece is counted as sold, once.
+  claim last Shop.run_machines(worked) returned _ and every good: Good {
+    @books.tally(good).sold == old @books.tally(good).sold + pieces_sold(old self, worked, good, 3)
+  }
 
   // Every part that's made gets one record, which is true.
   claim last Shop.run_machines(worked) returned _
@@ -230,12 +284,23 @@ pub fn Shop.bench(self) -> Bench {
 fn Shop.run_machines(edit self) {
   claim @books.money == old @books.money + Tool.all.sum(tool => owed(old self, self, tool))
   claim gains_records(@ledger.parts, old self, self, 3)
+  claim gains_pieces(old self, self, 3)
+  claim every good: Good {
+    @books.tally(good).sold == old @books.tally(good).sold + pieces_sold(old self, self, good, 3)
+  }
+
   claim every tool: Tool { has_worked(old @station(tool), @station(tool)) }
 
   for done, tool in Tool.all {
     invariant @books.money
       == old @books.money + Tool.all[..done].sum(each => owed(old self, self, each))
     invariant gains_records(@ledger.parts, old self, self, done)
+    invariant gains_pieces(old self, self, done)
+    invariant every good: Good {
+      @books.tally(good).sold
+        == old @books.tally(good).sold + pieces_sold(old self, self, good, done)
+    }
+
     invariant every i in 0..done { has_worked((old @stations)[i], @stations[i]) }
     invariant every i in done..3 { identical(@stations[i], (old @stations)[i]) }
 
@@ -260,6 +325,9 @@ fn Shop.run_bench(edit self) {
 
 // This comes after the hour's work, so a piece that's finished at the deadline is in time.
 fn Shop.settle_commission(edit self) {
+  claim settles(old self, self) and @books.money == old @books.money + fee_due(old self)
+  claim every good: Good { @books.tally(good) == old @books.tally(good) }
+
   open = @commissions.open else return
   design = open.commission.design
   if open.is_complete() {
@@ -296,6 +364,25 @@ fn Shop.work(edit self, tool: Tool) {
   claim @ledger.parts.size
     == old @ledger.parts.size + if part_made(old self, tool) is none { 0 } else { 1 }
   claim is_recorded(@ledger.parts, old @ledger.parts.size, old self, self, tool)
+  claim keeps_commission(old self, self)
+  claim every other: Tool {
+    gains_piece(
+      old self,
+      self,
+      other,
+      if other == tool and is_piece_made(old self, self, tool) {
+        old @ledger.parts.size
+      } else {
+        none
+      },
+    )
+  }
+
+  claim every good: Good {
+    @books.tally(good).sold
+      == old @books.tally(good).sold + if good_sold(old self, self, tool) == good { 1 } else { 0 }
+  }
+
   claim has_worked(old @station(tool), @station(tool))
   claim leaves_others(old self, self, tool)
 
