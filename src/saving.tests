@@ -172,3 +172,27 @@ test "an earlier build's shop has no commissions" {
   workshop = opened(if each(true, false) { young_save } else { clockmaker_save })
   expect workshop.commissions.open is none and workshop.commissions.delivered.is_empty()
 }
+
+// The build at commit fcac4a7, which brought in commissions, wrote this one.
+const commissions_save: [u8] = embed "old_saves/commissions.save"
+
+test "an earlier build's commissions open as they were" {
+  workshop = opened(commissions_save)
+  expect workshop.hour == 3968 and workshop.books.money == 28_235 and workshop.clocks() == 5
+  expect workshop.commissions.delivered is [clock]
+    and (clock.design, clock.hour) == (:mantel, 3340)
+    and (clock.serials()[0], clock.serials()[35]) == (310, 355)
+  expect workshop.ledger.parts[310].kind == :commissioned_part(:arbor, :mantel)
+
+  open = workshop.commissions.open else panic("it was open")
+  expect open.commission.design == :longcase and open.deadline == 4300
+  expect open.pieces == [[474, 477, 481, 484, 487], [475, 486, 488], [476, 480, 483, 485, 489]]
+  expect workshop.station(:lathe).machine.activity == :cutting(:commissioned(open.commission))
+  for item in [
+    News { hour: 3340, event: :delivered(:mantel) },
+    News { hour: 3868, event: :lapsed(:regulator) },
+    News { hour: 3926, event: :scrapped_for(:longcase, :drill, 27) },
+  ] {
+    expect workshop.news.has(item)
+  }
+}

@@ -47,11 +47,12 @@ fn play(steps: [(Str, Str)]) {
 }
 
 // Ages the saved shop, whose orders are by now the ones that fill the ledger fastest.
-fn leave_overnight() {
+fn leave_overnight(takes_commissions: Bool) {
   home = saving.lock("shop")
   var workshop = saving.load(home) else panic("it wasn't saved")
-  while workshop.hour < 24 * days_in_a_night {
+  for _ in 0..24 * days_in_a_night {
     workshop.run_hour()
+    if takes_commissions and workshop.refusal(:mantel) is none { workshop.take_commission(:mantel) }
     for upgrade in Upgrade.all {
       if workshop.can_buy(upgrade) { workshop.buy(upgrade) }
     }
@@ -62,6 +63,16 @@ fn leave_overnight() {
 
 fn main() {
   play([("", "carry on"), ("\r+++a\x1b[A\x1b[A------a\x1b[A---a", "12 h"), ("ff", "Fitted")])
-  leave_overnight()
+  leave_overnight(takes_commissions: false)
   play([("", "Clock no."), (" ", ":00 paused"), ("4", "Made by these")])
+
+  // A second night delivers thousands of clocks. This goes to the last part of the oldest.
+  leave_overnight(takes_commissions: true)
+  play([
+    (" ", "Mantel clock, 18 µm"),
+    ("5x", "Give up the mantel clock?"),
+    ("y", "No commission is open"),
+    ("\r", "16d 0h left"),
+    ("\x1b[B\x1b[B\x1b[B\x1b[B\x1b[F\r\x1b[F\r", "In the mantel clock of day 480"),
+  ])
 }
