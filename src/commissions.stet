@@ -106,6 +106,13 @@ pub fn Commissions.pieces_held(self, tool: Tool) -> Size {
     + if @open is some(open) { open.pieces[Int(tool)].size } else { 0 }
 }
 
+// The delivered clock that has this part, which this machine made.
+pub fn Commissions.delivery_with(self, tool: Tool, serial: Serial) -> read Delivery? {
+  at = @delivered.partition_point(clock => clock.pieces[Int(tool)][pieces_per_clock - 1] < serial)
+  clock = try @delivered.get(at)
+  if clock.pieces[Int(tool)].has(serial) { clock } else { none }
+}
+
 pub fn Commissions.deliver(edit self, hour: Size) {
   require @open is some(open) and open.is_complete()
 

@@ -458,6 +458,13 @@ test "it agrees through two years of commissions, with a player who meddles" {
     expect_each_good_part_in_one_clock(twins.shop)
   }
 
+  for serial, part in twins.shop.ledger.parts {
+    :cut(maker) = part.origin else continue
+    clock =
+      twins.model.delivered.first_where(each => each.pieces.any(serials => serials.has(serial)))
+    expect twins.shop.commissions.delivery_with(maker.tool, serial)?.hour == clock?.hour
+  }
+
   delivered = twins.model.delivered.size
   expect delivered >= 5 and twins.model.commissions_taken >= delivered + 5
 }

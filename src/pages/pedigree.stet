@@ -3,7 +3,7 @@ import extra/term_ui as ui
 import ../app { App }
 import ../commissions { Commissions }
 import ../ledger { Ledger, Part }
-import ../parts { Serial, Slot }
+import ../parts { Serial, Slot, Tool }
 import ../widgets
 
 const generations_shown = 3
@@ -58,7 +58,7 @@ fn details(records: Ledger, clocks: Commissions, serial: Serial) {
   :cut(maker) = part.origin else return ui.label("It came with the shop, at {part.error} µm.")
   ui.label("Cut on the {maker.tool.name}, {widgets.date(maker.hour)}")
   ui.label("{part.origin.error()} µm as cut, {fate(part)}")
-  ui.label(clock_of(clocks, serial, part), style: widgets.accent)
+  ui.label(clock_of(clocks, maker.tool, serial, part), style: widgets.accent)
   ui.label("Made by these, as worn as they were:", style: widgets.muted)
   ancestors(records, part, "", 1)
 }
@@ -74,18 +74,17 @@ fn fate(part: Part) -> Text {
 }
 
 // This is empty for a part that wasn't made for a commission.
-fn clock_of(clocks: Commissions, serial: Serial, part: Part) -> Text {
+fn clock_of(clocks: Commissions, tool: Tool, serial: Serial, part: Part) -> Text {
   :commissioned_part(_, design) = part.kind else return ""
   if part.error > design.tolerance {
     return "Cut for a {design.title}, within {design.tolerance} µm"
   }
 
-  if clocks.open is some(open) and open.pieces.any(serials => serials.has(serial)) {
+  if clocks.open is some(open) and open.pieces[Int(tool)].has(serial) {
     return "Set aside for the {design.title}"
   }
 
-  clock = clocks.delivered.last_where(each => each.pieces.any(serials => serials.has(serial)))
-    else return "Cut for a {design.title} that lapsed"
+  clock = clocks.delivery_with(tool, serial) else return "Cut for a {design.title} that lapsed"
   "In the {design.title} of {widgets.date(clock.hour)}"
 }
 
