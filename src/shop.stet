@@ -173,6 +173,7 @@ pub fn Shop.buy(edit self, upgrade: Upgrade) {
 
   claim @levels.level(upgrade) == old @levels.level(upgrade) + 1
   claim @books.money == old @books.money - upgrades.offer(upgrade, @levels.level(upgrade)).price
+  claim every good: Good { @books.tally(good) == old @books.tally(good) }
 
   level = @levels.level(upgrade) + 1
   @books.pay(upgrades.offer(upgrade, level).price)
