@@ -1,8 +1,7 @@
 # Notes
 
 ## Open questions
-- **Should `x` work on every page, or only on Clocks?** It works on every page, since the Floor shows the commission too, and it always asks first.
-- **Should the foreman ask for "Replace at wear" to go back up after a commission?** He doesn't. During one he may ask for 1 µm, and a shop that's left there afterwards earns less.
+None.
 
 ## Rules that must always hold
 1. A job only goes to a machine whose last inspection says it can meet the tolerance.
@@ -17,12 +16,15 @@
 10. A fee is paid once, and exactly when 36 pieces made for that commission, twelve of each, are within its tolerance by its deadline, unless I gave it up.
 11. Every good clock part counts toward exactly one clock, finished or still to come.
 12. A delivered clock's record is never changed or lost.
+13. A machine that's short of its twelve never starts a replacement that a machine with its twelve can cut.
+14. Until a machine has its twelve, and whenever no commission is open, a replacement's maker is chosen by the readings alone.
 
 ## Other rules
 - Screws, bearings and clock parts each get a permanent record. Other goods, such as hinges, are only counted.
 - A free machine fits a finished part first, then has any inspection that's due, then cuts a replacement, then a piece for the commission, and only then makes goods. Nothing interrupts a job, and a job keeps the tolerance that it started with.
 - Fitting a part voids the last inspection, so the machine is inspected before its next job.
-- A replacement waits for whichever other machine has the better reading. Ties go to the lathe, and then the drill.
+- A replacement waits for one of the other two machines whose last inspection meets its "Cut within". One that has its twelve for the open commission comes first, even if it's busy, its goods are stopped or it reads worse. Otherwise, or if both have their twelve, it's the one with the better reading. Ties go to the lathe, and then the drill.
+- That choice is made afresh until the cutting starts, and the Floor's "waits for" names it. So it changes in the hour that a twelfth piece is set aside, and as soon as the commission ends.
 - Replacements cost only time. A finished one is always fitted, even if it's worse than the old one or unseen wear put it over its tolerance, since that's how a shop drifts.
 - Each place has at most one replacement on its way. The bench takes parts in the order that they were cut, and a change to the hand passes applies to those already there.
 - A part's nth pass takes 2n hours. Finishing stops early at the abrasive's limit.
@@ -35,11 +37,11 @@
 - Only a job that was started for a commission counts toward it, and not one that was started for an earlier one of the same kind. Pieces that are set aside or delivered don't count toward ordinary clocks.
 - The fee is paid in the hour that the 36th piece is finished, up to and including the deadline's hour. Otherwise the commission lapses in that hour, before new jobs start. Giving it up is a lapse too. A delivery and a lapse make the news.
 - After a lapse its pieces count toward ordinary clocks. A job that's still under way keeps its tolerance, and its piece, if good, goes the same way.
-- `x` asks before it gives up a commission, and the shop waits. `y` gives it up, `n` or Escape keeps it, and `q` does what it does on a notice.
+- `x` works on every page. It asks before it gives up a commission, and the shop waits. `y` gives it up, `n` or Escape keeps it, and `q` does what it does on a notice.
 - The Clocks page lists the clocks that were delivered on commission, newest first, and not ordinary ones. The Ledger names such a clock by its kind and the hour of its delivery.
 - The foreman says to press `r` for a machine that's short of its twelve, reads over the commission's tolerance and has no replacement coming, as urgently as for one that can't make hinges.
 - He mentions a stopped good only if no commission is open and it's the best-paid one that its machine could make, and after his more pressing advice.
-- With no commission open, he never asks for a "Replace at wear" under 3 µm.
+- With no commission open, he never asks for a "Replace at wear" under 3 µm. Nor does he ask for it to go back up after a commission.
 - Scrap with no other news in between is one line, from whichever machines, with the count and the latest piece. The shop remembers 200 items of news, so that's the most that it counts.
 - Money is shown in full where the header has room for it beside the word "paused", whether or not the game is paused. Otherwise it's in millions, rounded down to one decimal, as "$33.8M". So are Sold and Scrap from 1,000,000 up. Only what's shown is rounded. Under 80 columns that can show a small sum in millions, though one under $1,000 stays in full.
 - The header shortens the pages' names before it shortens the money.
