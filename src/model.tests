@@ -276,7 +276,7 @@ fn Model.choose_activity(edit self, tool: Tool, orders: [Orders]) {
   for at in 0..@wanted.size {
     place = @wanted[at]
     tolerance = orders[Int(place.tool)].tolerance
-    if reading <= tolerance and @truer_of_others(place.tool) == tool {
+    if reading <= tolerance and @cutter_for(place.tool, tolerance) == tool {
       @wanted.remove(at)
       return @begin(tool, :cutting(Job.replacement(place, tolerance)), 4)
     }
@@ -295,6 +295,16 @@ fn Model.choose_activity(edit self, tool: Tool, orders: [Orders]) {
       return @begin(tool, :cutting(:for_sale(good)), terms(good).hours)
     }
   }
+}
+
+fn Model.cutter_for(self, tool: Tool, tolerance: Int) -> Tool {
+  done = Tool.all.filter(
+    other => other != tool
+      and @set_aside[Int(other)].size == 12
+      and @machines[Int(other)].inspection is some(last)
+      and error_of(last.found) <= tolerance
+  )
+  if done is [only] { only } else { @truer_of_others(tool) }
 }
 
 fn Model.truer_of_others(self, tool: Tool) -> Tool {

@@ -476,11 +476,14 @@ fn Shop.replacement_job(self, place: Place) -> Job {
   :replacement(place, @station(place.tool).orders.tolerance)
 }
 
-// Of the machines that may cut a part for this place, the one with the best reading.
+// Of the machines that may cut a part for this place, the one with the best reading. One that's
+// short of its twelve for the commission comes after any that isn't.
 pub fn Shop.maker_for(self, place: Place) -> Tool? {
-  Tool.all
-    .filter(tool => @station(tool).machine.may_take(@replacement_job(place)))
-    .min_by(tool => @station(tool).machine.reading() else panic("it may take a job"))
+  Tool.all.filter(tool => @station(tool).machine.may_take(@replacement_job(place))).min_by(tool => {
+    is_short = @commissions.wanted_from(tool) is not none
+    reading = @station(tool).machine.reading() else panic("it may take a job")
+    (is_short, reading)
+  })
 }
 
 fn Station.is_inspection_due(self, hour: Size) -> Bool {

@@ -566,8 +566,8 @@ pub fn add_news(edit shop: Shop, events: [Event]) {
 }
 
 // The shop that the cases for commissions start from, on day 131 00:00.
-pub fn on_day_131() -> Shop {
-  var shop = Shop(1)
+pub fn on_day_131(seed: Int = 1) -> Shop {
+  var shop = Shop(seed)
   shop.set_all(:inspection_interval, 24)
   shop.set_all(:wear_limit, 3)
   shop.set_all(:passes, 5)
@@ -782,4 +782,99 @@ test "a last piece that's an hour late earns no fee, and goes to an ordinary clo
   shop.run_for(2)
   expect shop.books.money == 180 and shop.commissions.delivered.is_empty()
   expect Tool.all.all(tool => shop.ordinary_pieces(tool) == 32)
+}
+
+// A shop with a regulator open, whose free machines have this many pieces and these readings.
+pub fn with_regulator(counts: [Size; 3], readings: [Microns; 3]) -> Shop {
+  var shop = with_a_clock(20_000)
+  shop.take_commission(:regulator)
+  for at, tool in Tool.all {
+    make_pieces(edit shop, tool, counts[at])
+    set_reading(edit shop, tool, readings[at])
+  }
+
+  shop
+}
+
+// Has a free machine start its next job and do all but this much, with no time passing and no wear.
+fn Shop.start_next_job(edit self, tool: Tool, hours_left: Size) {
+  @assign(tool)
+  for _ in hours_left..@activity(tool).hours() { @work(tool) }
+}
+
+fn Shop.activity(self, tool: Tool) -> machine.Activity { @station(tool).machine.activity }
+
+const grinder_screw = Place { tool: :grinder, slot: :screw }
+
+// The grinder has 7 pinions for a regulator, and its inspection has just ordered a screw. The drill
+// has 9 wheels and reads 8 µm. The hours are what's left of the lathe's job and the drill's.
+pub fn with_screw_waiting(
+  arbors: Size = 12,
+  lathe_reading: Microns = 10,
+  cut_within: Microns = 500,
+  hours_left: (Size, Size) = (6, 2),
+) -> Shop {
+  var shop = with_regulator([arbors, 9, 7], [lathe_reading, 8, 8])
+  shop.start_next_job(:lathe, hours_left.0)
+  shop.start_next_job(:drill, hours_left.1)
+  shop.stations[2].orders.tolerance = cut_within
+  shop.stations[2].machine.wear_by(:screw, 3)
+  shop.request_inspection(:grinder)
+  shop.start_next_job(:grinder, 0)
+  expect shop.spares.wanted() == [grinder_screw]
+  shop
+}
+
+test "a replacement waits for a busy machine that has its twelve, though a free one reads better" {
+  var shop = with_screw_waiting()
+  shop.run_for(2)
+  expect shop.counts() == [12, 10, 7] and shop.activity(:drill) is :cutting(:commissioned(_))
+  if each(true, false) { stop_goods(edit shop) }
+  shop.run_for(3)
+  expect shop.activity(:lathe) == :cutting(:for_sale(:arbor))
+  shop.run_hour()
+  expect shop.activity(:lathe) == :cutting(:replacement(grinder_screw, 500))
+}
+
+test "a machine takes on a waiting replacement in the hour of its twelfth piece, unless it's scrap" {
+  error = each(11, 12)
+  var shop = with_screw_waiting(arbors: 11, hours_left: (1, 10))
+  expect shop.maker_for(grinder_screw) == :drill
+  shop.stations[0].machine.wear_by(:screw, error - 10)
+  shop.run_hour()
+  expect shop.ledger.parts.last()?.error == error
+  if error == 11 {
+    expect shop.activity(:lathe) == :cutting(:replacement(grinder_screw, 500))
+  } else {
+    expect shop.spares.wanted() == [grinder_screw] and shop.maker_for(grinder_screw) == :drill
+  }
+}
+
+test "the only machine that has its twelve has its own parts cut by one that's short" {
+  var shop = with_regulator([12, 9, 7], [8, 10, 9])
+  shop.request_rebuild(:lathe)
+  shop.run_hour()
+  expect shop.activity(:grinder)
+    == :cutting(:replacement(Place { tool: :lathe, slot: :screw }, 500))
+}
+
+test "a replacement goes by the readings again in the hour that the commission lapses" {
+  var shop = with_screw_waiting()
+  shop.hour = 24 * 22 - 2
+  shop.set_all(:inspection_interval, 24 * 30)
+  shop.run_for(2)
+  expect shop.commissions.open is none
+  expect shop.activity(:drill) == :cutting(:replacement(grinder_screw, 500))
+}
+
+test "a longcase clock that's taken on day 131 of seed 2 is delivered on day 144 13:00" {
+  var shop = on_day_131(seed: 2)
+  expect shop.books.money == 26_687
+  shop.set_all(:wear_limit, 1)
+  shop.set_all(:passes, 8)
+  stop_goods(edit shop)
+  shop.take_commission(:longcase)
+  while shop.commissions.open is not none { shop.run_hour() }
+  expect shop.commissions.delivered is [clock] and clock.hour == 24 * 143 + 13
+  expect shop.books.money == 43_707
 }
