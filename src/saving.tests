@@ -196,3 +196,12 @@ test "an earlier build's commissions open as they were" {
     expect workshop.news.has(item)
   }
 }
+
+test "in an earlier build's commission, a machine that reaches its twelve cuts the replacements" {
+  var workshop = opened(commissions_save)
+  while workshop.hour < 4098 { workshop.run_hour() }
+  expect workshop.commissions.open?.pieces.map(serials => serials.size) == [12, 10, 11]
+  expect workshop.station(:lathe).machine.reading() == 13
+  expect workshop.station(:drill).machine.reading() == 8
+  expect workshop.maker_for(Place { tool: :grinder, slot: :screw }) == :lathe
+}

@@ -547,6 +547,12 @@ pub fn set_reading(edit shop: Shop, tool: Tool, error: Microns) {
   shop.stations[Int(tool)].machine = renewed
 }
 
+// Has a free machine begin to fit a screw with this error.
+pub fn fit_new_screw(edit shop: Shop, tool: Tool, error: Microns) {
+  serial = shop.ledger.record(:machine_part(:screw), :came_with_shop(error))
+  shop.stations[Int(tool)].machine.fit(:screw, Installed(serial, error))
+}
+
 // A shop with every supply, whose machines are free and have just read this error.
 pub fn with_readings(error: Microns, wear_limit: Size = 3) -> Shop {
   var shop = Shop(1)

@@ -744,3 +744,56 @@ test "no key or size of screen crashes it once there are commissions" (
   _ = player.press("5\r{down.repeat(4)}")
   player.mash(choices, (columns, rows))
 }
+
+// The machines that the Floor says the replacements wait for, after these keys are typed.
+fn Player.waits_for(edit self, keys: Str = "") -> List<Tool> {
+  @press(keys)
+    .split_text("waits for ")
+    .list()[1..]
+    .map(rest => Tool.from_name(rest.cut(' ').0) else panic("it names no machine"))
+}
+
+test "the floor names a machine that has its twelve, if its reading meets the Cut within" {
+  (cut_within, lathe_reading, maker) =
+    each((500, 10, Tool.lathe), (15, 15, Tool.lathe), (15, 16, Tool.drill))
+  var player = Player.in_shop(shop.with_screw_waiting(12, lathe_reading, cut_within))
+  expect player.waits_for() == [maker]
+}
+
+test "the floor doesn't name one whose new part is yet to be inspected" {
+  var player = Player.in_shop(shop.with_screw_waiting(cut_within: 15, hours_left: (0, 10)))
+  shop.fit_new_screw(edit player.state.shop, :lathe, 4)
+  for _ in 0..5 {
+    expect player.waits_for() == [Tool.drill]
+    player.state.run_hour()
+  }
+
+  expect player.press("").contains("Read 9 µm") and player.waits_for().is_empty()
+  expect squeezed(player.press("")).contains("│ grinder screw █░░░░░ ││ 11 µm wheel")
+}
+
+test "the parts that r orders wait for the truer of two machines that have their twelve" {
+  (drill_reading, maker) = each((9, Tool.drill), (10, Tool.lathe))
+  var player = Player.in_shop(shop.with_regulator([12, 12, 7], [10, drill_reading, 8]))
+  expect player.waits_for("{right}{right}r") == [maker, maker]
+}
+
+test "they wait for the only one that has its twelve, though the lathe reads as well or better" {
+  var player = Player.in_shop(shop.with_regulator([11, 12, 7], [each(9, 10), 10, 8]))
+  expect player.waits_for("{right}{right}r") == [Tool.drill, :drill]
+}
+
+test "giving up sends a waiting replacement to the truer machine at once" {
+  var player = Player.in_shop(shop.with_screw_waiting())
+  expect player.waits_for(" ") == [Tool.lathe]
+  expect player.waits_for("xy") == [Tool.drill]
+}
+
+test "giving up leaves a replacement on the machine that has started it" {
+  var player = Player.in_shop(shop.with_screw_waiting())
+  for _ in 0..6 { player.state.run_hour() }
+  expect player.press("xy").contains("being cut") and player.state.shop.commissions.open is none
+  for _ in 0..4 { player.state.run_hour() }
+  expect player.state.shop.ledger.parts.last()?.kind == :machine_part(:screw)
+  expect player.press("4").contains("Cut on the lathe, day 1 10:00")
+}
