@@ -245,3 +245,52 @@ spec fn unclaimed(shop: Shop, tool: Tool) -> Int {
   set_aside = if shop.commissions.open is some(open) { open.pieces[Int(tool)].size } else { 0 }
   shop.books.tally(part_from(tool)).sold - 12 * shop.commissions.delivered.size - set_aside
 }
+
+spec fn has_twelve(shop: Shop, tool: Tool) -> Bool {
+  shop.commissions.open is some(open) and open.pieces[Int(tool)].size == 12
+}
+
+spec fn can_cut(shop: Shop, tool: Tool, place: Place) -> Bool {
+  tool != place.tool
+    and shop.station(tool).machine.inspection is some(last)
+    and last.found.error() <= shop.station(place.tool).orders.tolerance
+}
+
+// A tie goes to the lathe, and then the drill.
+spec fn wins_on_reading(shop: Shop, tool: Tool, other: Tool) -> Bool {
+  own = shop.station(tool).machine.inspection else return false
+  rival = shop.station(other).machine.inspection else return true
+  own.found.error() < rival.found.error()
+    or (own.found.error() == rival.found.error() and (tool is :lathe or other is :grinder))
+}
+
+// Of the machines that can cut the part, one with its twelve comes first. If both have their
+// twelve, or neither does, the readings alone decide.
+spec fn is_first_choice(shop: Shop, tool: Tool, place: Place) -> Bool {
+  can_cut(shop, tool, place) and every other: Tool {
+    if other != tool and can_cut(shop, other, place) {
+      if has_twelve(shop, tool) == has_twelve(shop, other) {
+        wins_on_reading(shop, tool, other)
+      } else {
+        has_twelve(shop, tool)
+      }
+    }
+  }
+}
+
+// The place that this machine has just started to cut a part for, if it has.
+spec fn replacement_started(shop: Shop, tool: Tool) -> Place? {
+  maker = shop.station(tool).machine
+  if maker.activity is :cutting(:replacement(place, _)) and maker.hours_done == 0 {
+    place
+  } else {
+    none
+  }
+}
+
+spec fn leaves_replacements_to_finished(shop: Shop, tool: Tool) -> Bool {
+  place = replacement_started(shop, tool) else return true
+  has_twelve(shop, tool) or every other: Tool {
+    not (has_twelve(shop, other) and can_cut(shop, other, place))
+  }
+}

@@ -262,6 +262,10 @@ pub fn Shop.run_hour(edit self) {
 
   claim keeps_orders(old self, self)
 
+  // A machine that's short of its twelve never starts a replacement that one with its twelve can
+  // cut.
+  claim every tool: Tool { leaves_replacements_to_finished(self, tool) }
+
   // A machine only gets truer by being given a new part.
   claim every tool: Tool { only_wears_or_renews(old @station(tool), @station(tool)) }
 
@@ -269,7 +273,10 @@ pub fn Shop.run_hour(edit self) {
   @run_machines()
   @run_bench()
   @settle_commission()
+  prove every tool: Tool { replacement_started(self, tool) is none }
   for tool in Tool.all {
+    invariant every each: Tool { leaves_replacements_to_finished(self, each) }
+
     if @station(tool).machine.activity is :idle { @assign(tool) }
   }
 }
@@ -450,6 +457,13 @@ fn Shop.assign(edit self, tool: Tool) {
   require @station(tool).machine.activity is :idle
 
   claim starts_within_orders(self, tool)
+  claim if replacement_started(self, tool) is some(place) { is_first_choice(old self, tool, place) }
+  claim every each: Tool {
+    if leaves_replacements_to_finished(old self, each) {
+      leaves_replacements_to_finished(self, each)
+    }
+  }
+
   claim only_wears_or_renews(old @station(tool), @station(tool))
   claim @station(tool).machine.hours_done == old @station(tool).machine.hours_done
   claim leaves_others(old self, self, tool) and keeps_orders(old self, self)
@@ -479,6 +493,12 @@ fn Shop.replacement_job(self, place: Place) -> Job {
 // Of the machines that may cut a part for this place, the one with the best reading. One that's
 // short of its twelve for the commission comes after any that isn't.
 pub fn Shop.maker_for(self, place: Place) -> Tool? {
+  claim if result is some(maker) {
+    is_first_choice(self, maker, place)
+  } else {
+    every tool: Tool { not can_cut(self, tool, place) }
+  }
+
   Tool.all.filter(tool => @station(tool).machine.may_take(@replacement_job(place))).min_by(tool => {
     is_short = @commissions.wanted_from(tool) is not none
     reading = @station(tool).machine.reading() else panic("it may take a job")
