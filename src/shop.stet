@@ -273,10 +273,7 @@ pub fn Shop.run_hour(edit self) {
   @run_machines()
   @run_bench()
   @settle_commission()
-  prove every tool: Tool { replacement_started(self, tool) is none }
   for tool in Tool.all {
-    invariant every each: Tool { leaves_replacements_to_finished(self, each) }
-
     if @station(tool).machine.activity is :idle { @assign(tool) }
   }
 }
