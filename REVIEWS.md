@@ -24,3 +24,23 @@ The owner has since answered all five. NOTES.md and README.md have what holds no
 - **Should a replacement that's worse than the old part be fitted?** It is, as NOTES.md says. On 0 passes, one `r` takes the lathe from 400 to 601 µm, where it can make nothing, and the order can't be canceled.
 - **Should a second Ctrl-C wait for the last save?** It kills that save, which loses up to 30 seconds of play. The file is unharmed.
 - **Should very large figures be shortened?** At 80 columns, after a night at top speed the header says "paus…". After a week it hides the speed, and the Goods page runs Price into Sold, as in "$1801080146".
+
+## 2027-01-08: independent review of 732bd15
+
+### What I tried
+- Read the spec, the code and every claim. I found no break of NOTES.md's fourteen rules, no lost play and no crash.
+- Typed random keys in 200 games, with resizes, both singly and in bursts. The screens were the same either way.
+- Left 2,000 shops on random orders, taking and giving up commissions. In each, the ledger's good parts matched the counts, each part's clock was found, and the shop read back from its bytes. The foreman then led every one to another clock, in four months at most.
+- Ran 3,000 commissions to watch who cuts replacements. No short machine took one that a machine with its twelve could cut, and none waited more than 43 hours for a machine with its twelve. In other runs, each of the four kinds of clock could be delivered.
+- Played the built program in a terminal: `x` and then `q` with the folder removed, `y` twice, Enter twice on a commission, reopening with one open, and going from a clock to its parts' parents and back.
+- Saves: one cut short, two runs at once, the program piped into itself, and a kill during a save. A shop of a week at top speed (310 MB, and 830 MB of memory) opens in a second, and saves in about as long.
+
+### Bugs, worst first
+There's one, and it's only in what's shown.
+
+1. **In a very old shop, the news gives the wrong generation.** Take `Shop(1)` with all machines on 5 passes, wear 3 and inspections every 24 hours. At each midnight buy one level each of hands, abrasive and oil, where there's the money. At every 40th midnight from the 160th, take a mantel clock. Save after 1,008,000 days, which is a week at top speed, and open that at 80 by 24. The Floor should say "generation 371296" of bearing #5038074, as the Ledger does, or show that the line is cut short, since README.md says that the game is drawn for 80 by 24. It says "day 1007999 00:00  Fitted grinder bearing #5038074: 10 → 4 µm, generation 37129", with no sign of the missing digit.
+
+### For the owner to decide
+- **Should Enter ask before it pays an outlay?** On the Clocks page, Enter also opens a delivered clock, and Left from that list lands on the chronometer. So from a clock's parts, one Left too many and then Enter spent $75,000, which is never returned. README.md does say that Enter takes a commission.
+- **Should the foreman warn when a machine with its twelve will cut a much worse part?** At the usual "Cut within" of 500 µm, it gets the work over a far truer machine, as the ticket asks. In the 3,000 commissions, half of them on odd orders, 176 of the 7,234 such parts went to a machine that read at least twice what the other did. The worst read 86 µm.
+- **Should a run with no terminal start a shop?** `tmp/main fresh | cat` is refused, but leaves a new save in `fresh`. The first real run then opens without the help, and the shop is already running.
