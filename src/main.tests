@@ -89,6 +89,19 @@ test "it says so if there's no terminal" with scenarios {
   })
 }
 
+test "a run that's refused doesn't start a shop" with scenarios {
+  scenarios.run(main, autostart: false, () => {
+    piped = start_command("shop", has_piped_output: true, has_terminal: true)
+    expect piped.wait_for_exit(1s) == 1 and screen(piped).contains("can't use the terminal")
+    expect read_file_bytes("shop/workshop.save") is none
+
+    game = start_command("shop", has_terminal: true)
+    wait(2s)
+    expect screen(game).contains("enter carry on") and hour_shown(game) == 0
+    quit(game)
+  })
+}
+
 test "it refuses a second folder" with scenarios {
   scenarios.run(main, autostart: false, () => { expect run_command("shop other").exit_code == 2 })
 }
