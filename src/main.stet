@@ -43,6 +43,9 @@ claim before play(_, home) {
   if home is not none { saving.lock returned _ and saving.load returned _ }
 }
 
+// A shop is only saved while the game has the terminal, so a run that's refused one saves nothing.
+claim before saving.save(_, _) inside terminal.full_screen { true }
+
 fn new_game() -> App { App { shop: Shop(Random.below(1 << 32)), dialog: :help } }
 
 // Returns whether it worked. The game goes on after a failure, and the next save tries again.

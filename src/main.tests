@@ -102,6 +102,29 @@ test "a run that's refused doesn't start a shop" with scenarios {
   })
 }
 
+fn disk_changes() -> Int {
+  var count = 0
+  main_host().edit_disk(disk => count = disk.changes_tried)
+  count
+}
+
+test "however a run lacks a terminal, it writes nothing in a shop's folder" with scenarios {
+  (lack, has_save) = (each("terminal", "input", "output"), each(false, true))
+  scenarios.run(main, autostart: false, () => {
+    write_file(if has_save { "shop/workshop.save" } else { "shop/backup" }, clockmaker_save)
+    changes_before = disk_changes()
+    refused = match lack {
+      "terminal" => start_command("shop")
+      "input" => start_command("shop", piped_input: "\r".bytes, has_terminal: true)
+      else => start_command("shop", has_piped_output: true, has_terminal: true)
+    }
+
+    expect refused.wait_for_exit(1s) == 1
+    expect (refused.stderr() + refused.terminal_output()).contains("can't use the terminal")
+    expect disk_changes() == changes_before
+  })
+}
+
 test "it refuses a second folder" with scenarios {
   scenarios.run(main, autostart: false, () => { expect run_command("shop other").exit_code == 2 })
 }
