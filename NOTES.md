@@ -47,6 +47,7 @@ None.
 - The header shortens the pages' names before it shortens the money.
 - At 80 columns the whole header shows up to day 9999999 and $9999.9M.
 - A shop is saved only if the player names a folder for it. No time passes while it's closed.
+- A run that's refused for having no terminal writes no save, new or old, though it may leave an empty folder.
 - A damaged save is refused and left alone, and so is a shop that another run has open. If a save fails, the screen says "Not saved" until one works, and the game goes on.
 - In a game with a folder, `q` saves and leaves, on any page or notice. If that save fails, it asks, and gives the reason and the day and hour of the last good save, or says that there's been none. A shop that was just opened counts as saved at the hour that it opened at.
 - The shop waits while that question is open, and an autosave that works closes it. `n` or Escape goes back to the page, and not to a notice that was over it. `y` tries once more, and exits with 0 if it saved, or else with the reason and 1.

@@ -4,6 +4,7 @@
 import cli
 import io
 import screen_io { ScreenIo }
+import system
 import terminal
 import extra/term_ui as ui
 import ./app { App }
@@ -24,8 +25,8 @@ const save_interval = 30s
 
 // Nothing else writes a file, or saves a shop.
 claim never uses files except [saving.lock, saving.load, saving.save]
-claim never uses saving.save except [play_saved, try_to_save]
-claim never uses try_to_save except [play]
+claim never uses saving.save except [try_to_save]
+claim never uses try_to_save except [run_and_save]
 
 // Nothing else quits the game.
 claim never uses ui.quit except [show_and_save]
@@ -105,15 +106,28 @@ fn show_and_save(edit state: App, home: read LockedFolder?) {
   if state.stage is :saving_to_quit { save_and_quit(edit state, folder) }
 }
 
-// Takes over the terminal, runs the view until it ends, and returns the exit code.
-fn play(edit state: App, home: read LockedFolder?) -> u8 {
+// Runs the view until it ends, and then makes the last save.
+fn run_and_save(edit state: App, home: read LockedFolder?) -> ui.Ending {
   state.has_folder = home is not none
+
+  // `ui.run` would copy the whole ledger at every event.
+  options = ui.Options { uses_mouse: false, uses_alt: false }
+  ending = ui.run_without_undo(options, (edit provider) => with ui.View = edit provider {
+    show_and_save(edit state, home)
+  })
+
+  if home is some(folder) and state.stage is not :saved_and_quit {
+    // A signal cancels this task.
+    _ = as_cleanup(() => try_to_save(edit state, folder))
+  }
+
+  ending
+}
+
+// Takes over the terminal for the game, and returns the exit code.
+fn play(edit state: App, home: read LockedFolder?) -> u8 {
   (ending, received) = terminal.full_screen(time_to_stop, screen => with ScreenIo = screen.io() {
-    // `ui.run` would copy the whole ledger at every event.
-    options = ui.Options { uses_mouse: false, uses_alt: false }
-    ui.run_without_undo(options, (edit provider) => with ui.View = edit provider {
-      show_and_save(edit state, home)
-    })
+    run_and_save(edit state, home)
   }) catch e {
     return io.report(1, "workshop: can't use the terminal: {e}")
   }
@@ -138,12 +152,8 @@ fn play_saved(folder: Path) -> u8 {
   }
 
   code = play(edit state, home)
-  if state.stage is :saved_and_quit { return code }
-  saving.save(home, state.shop) catch e {
-    return io.report(1, "workshop: can't save the shop: {e}")
-  }
-
-  code
+  reason = state.save_failure else return code
+  io.report(1, "workshop: can't save the shop: {system.unquoted_line(reason)}")
 }
 
 fn main() -> u8 {

@@ -102,17 +102,19 @@ test "a run that's refused doesn't start a shop" with scenarios {
   })
 }
 
-fn disk_changes() -> Int {
-  var count = 0
-  main_host().edit_disk(disk => count = disk.changes_tried)
-  count
+// Each file in the shop's folder, with its size and when it was last written.
+fn files_in_shop() -> List<Text> {
+  main_host()
+    .run_function(() => io.list("shop") catch e { panic("{e}") })
+    .map(entry => "{entry.name} {entry.stat.size} {entry.stat.modified}")
 }
 
 test "however a run lacks a terminal, it writes nothing in a shop's folder" with scenarios {
   (lack, has_save) = (each("terminal", "input", "output"), each(false, true))
   scenarios.run(main, autostart: false, () => {
     write_file(if has_save { "shop/workshop.save" } else { "shop/backup" }, clockmaker_save)
-    changes_before = disk_changes()
+    files_before = files_in_shop()
+    wait(1s)
     refused = match lack {
       "terminal" => start_command("shop")
       "input" => start_command("shop", piped_input: "\r".bytes, has_terminal: true)
@@ -121,7 +123,9 @@ test "however a run lacks a terminal, it writes nothing in a shop's folder" with
 
     expect refused.wait_for_exit(1s) == 1
     expect (refused.stderr() + refused.terminal_output()).contains("can't use the terminal")
-    expect disk_changes() == changes_before
+    expect files_in_shop() == files_before
+    expect not has_save
+      or (read_file_bytes("shop/workshop.save") is some(kept) and kept[..] == clockmaker_save)
   })
 }
 
