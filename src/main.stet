@@ -108,6 +108,12 @@ fn show_and_save(edit state: App, home: read LockedFolder?) {
 
 // Runs the view until it ends, and then makes the last save.
 fn run_and_save(edit state: App, home: read LockedFolder?) -> ui.Ending {
+  // These wait for a frozen terminal even after a signal, so the save would never be reached.
+  claim never uses ScreenIo.draw
+  claim never uses ScreenIo.write
+  claim never uses ScreenIo.wait_for_resize
+  claim never uses Stdout except [Stdout.write_unbuffered]
+
   state.has_folder = home is not none
 
   // `ui.run` would copy the whole ledger at every event.

@@ -22,6 +22,7 @@ import time
 OLD_SAVE = pathlib.Path(__file__).resolve().parent.parent / "src/old_saves/commissions.save"
 SIGNALS = [signal.SIGTERM, signal.SIGHUP, signal.SIGINT, signal.SIGQUIT]
 SECONDS_TO_END = 12
+LEAVES_FULL_SCREEN = r"\[\?1049l"
 
 
 def be_the_shell(folder):
@@ -84,6 +85,15 @@ class Game:
         if select.select([self.master], [], [], 0.1)[0]:
             self.output += os.read(self.master, 1 << 16)
 
+    def wait(self, seconds, is_frozen):
+        """Returns early if the game ends."""
+        deadline = time.monotonic() + seconds
+        while time.monotonic() < deadline and self.shell.poll() is None:
+            if is_frozen:
+                time.sleep(0.1)
+            else:
+                self.read()
+
     def hours_shown(self):
         """Returns each date that the header has had, as the shop's hour."""
         dates = re.findall(rb"\?:Help.*?day (\d+) (\d\d):00", self.output)
@@ -103,17 +113,60 @@ def left_unread(game):
     return 24 * 179
 
 
-def check(play, number):
+def halted(game):
+    """The next frame can't begin."""
+    game.press("", "day 168 ")
+    termios.tcflow(game.terminal, termios.TCOOFF)
+    return game.hours_shown()[-1]
+
+
+def halted_while_paused(game):
+    """The game has nothing to draw, so it still hears keys and signals."""
+    game.press("", "day 168 ")
+    game.press(" ", "paused")
+    termios.tcflow(game.terminal, termios.TCOOFF)
+    return game.hours_shown()[-1]
+
+
+def halted_while_suspended(game):
+    """The game is continued, and has to take the screen back."""
+    game.press("", "day 168 ")
+    game.press("\x1a", LEAVES_FULL_SCREEN)
+    termios.tcflow(game.terminal, termios.TCOOFF)
+    time.sleep(1)
+    game.send(signal.SIGCONT)
+    return game.hours_shown()[-1]
+
+
+FREEZES = [left_unread, halted, halted_while_paused, halted_while_suspended]
+
+# All that makes the game write to its terminal, which may happen between a freeze and the signal.
+EVENTS = {
+    "nothing": lambda game: None,
+    "a key": lambda game: game.press("2"),
+    "q": lambda game: game.press("q"),
+    "Ctrl-C": lambda game: game.press("\x03"),
+    "Ctrl-L": lambda game: game.press("\x0c"),
+    "Ctrl-Z": lambda game: game.press("\x1a"),
+    "a resize": lambda game: game.resize(100, 30),
+    "SIGCONT": lambda game: game.send(signal.SIGCONT),
+}
+
+
+def check(play, event, number):
     folder = tempfile.mkdtemp(dir=".")
     shutil.copyfile(OLD_SAVE, f"{folder}/workshop.save")
     with Game(folder) as game:
         game.press("", "q quit")
         game.press("ff\x1b[A+", "750 µm")
         hour = play(game)
+        EVENTS[event](game)
+        game.wait(0.5, is_frozen=play in FREEZES)
         game.send(number)
         sent_at = time.monotonic()
-        ending = int(game.shell.communicate(timeout=60)[0])
+        game.wait(30, is_frozen=play in FREEZES)
         seconds = time.monotonic() - sent_at
+        ending = int(game.shell.communicate(timeout=1)[0])
         assert ending == -number, f"it ended with {ending}"
 
     with Game(folder) as game:
@@ -126,13 +179,14 @@ def check(play, number):
 
 
 def main():
-    cases = [(play, number) for play in [never_frozen, left_unread] for number in SIGNALS]
+    cases = {(play, "nothing", number) for play in [never_frozen] + FREEZES for number in SIGNALS}
+    cases |= {(play, event, signal.SIGTERM) for play in FREEZES for event in EVENTS}
     with concurrent.futures.ThreadPoolExecutor(len(cases)) as pool:
         runs = {case: pool.submit(check, *case) for case in cases}
 
     failures = {case: run.exception() for case, run in runs.items() if run.exception()}
-    for (*steps, number), failure in failures.items():
-        print(*(step.__name__ for step in steps), f"{number.name}: {failure!r}")
+    for (play, event, number), failure in failures.items():
+        print(f"{play.__name__}, {event}, {number.name}: {failure!r}")
     if failures:
         sys.exit(f"{len(failures)} of {len(cases)} cases failed")
 
