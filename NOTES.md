@@ -18,6 +18,7 @@ None.
 12. A delivered clock's record is never changed or lost.
 13. A machine that's short of its twelve never starts a replacement that a machine with its twelve can cut.
 14. Until a machine has its twelve, and whenever no commission is open, a replacement's maker is chosen by the readings alone.
+15. One signal never loses my play, so long as the disk can take the save.
 
 ## Other rules
 - Screws, bearings and clock parts each get a permanent record. Other goods, such as hinges, are only counted.
@@ -51,7 +52,8 @@ None.
 - A damaged save is refused and left alone, and so is a shop that another run has open. If a save fails, the screen says "Not saved" until one works, and the game goes on.
 - In a game with a folder, `q` saves and leaves, on any page or notice. If that save fails, it asks, and gives the reason and the day and hour of the last good save, or says that there's been none. A shop that was just opened counts as saved at the hour that it opened at.
 - The shop waits while that question is open, and an autosave that works closes it. `n` or Escape goes back to the page, and not to a notice that was over it. `y` tries once more, and exits with 0 if it saved, or else with the reason and 1.
-- Ctrl-C, a signal and a closed terminal try one last save, and never ask.
+- Ctrl-C, a signal and a closed terminal try one last save, and never ask. A signal here is SIGTERM, SIGHUP, SIGINT or SIGQUIT. Its save doesn't wait for the terminal to take output, and the game then ends by that signal, within 12 seconds.
+- Ctrl-Z makes an autosave before it suspends the game.
 - In a game with no folder, `q` asks once the shop's first hour has passed. Orders that are given before then aren't play.
 - A game keeps to the folder that it opened, even if that's renamed. If it's removed, that game can't be saved again. The folder may be a link, but the save in it may not.
 - A shop that an earlier build saved still opens, as it was.

@@ -8,6 +8,7 @@ import system
 import terminal
 import extra/term_ui as ui
 import ./app { App }
+import ./display
 import ./saving { LockedFolder }
 import ./shop { Shop }
 import ./view
@@ -64,7 +65,14 @@ fn try_to_save(edit state: App, home: LockedFolder) -> Bool {
 fn autosave(edit state: App, home: LockedFolder) {
   claim identical(state.shop, old state.shop)
 
-  if not ui.every("save", save_interval) { return }
+  // Ctrl-Z can leave the game stuck on a frozen terminal, where a signal couldn't save it.
+  var is_due = ui.every("save", save_interval)
+  ui.intercept_keys(event => {
+    if event is :key(:char('z'), :ctrl) { is_due = true }
+    false
+  })
+
+  if not is_due { return }
   if try_to_save(edit state, home) and state.dialog is some(:confirm_quit) { state.dialog = none }
 }
 
@@ -107,20 +115,29 @@ fn show_and_save(edit state: App, home: read LockedFolder?) {
 }
 
 // Runs the view until it ends, and then makes the last save.
-fn run_and_save(edit state: App, home: read LockedFolder?) -> ui.Ending {
-  // These wait for a frozen terminal even after a signal, so the save would never be reached.
-  claim never uses ScreenIo.draw
-  claim never uses ScreenIo.write
-  claim never uses ScreenIo.wait_for_resize
-  claim never uses Stdout except [Stdout.write_unbuffered]
+fn run_and_save(edit state: App, home: read LockedFolder?, screen: terminal.Screen) -> ui.Ending {
+  // However the view ends, the last save is of the shop as it's left, unless q has made that save.
+  claim home is none
+    or state.stage is :saved_and_quit
+    or (last saving.save(_, saved) returned _ and identical(saved, state.shop))
+    or (saving.save failed _ and state.save_failure is not none)
+
+  // Any other output would wait for a frozen terminal even after a signal, and hold up that save.
+  claim never uses Stdout except [
+    display.send,
+    display.Interruptible.wait_for_resize,
+    ScreenIo.suspend,
+  ]
 
   state.has_folder = home is not none
 
   // `ui.run` would copy the whole ledger at every event.
   options = ui.Options { uses_mouse: false, uses_alt: false }
-  ending = ui.run_without_undo(options, (edit provider) => with ui.View = edit provider {
-    show_and_save(edit state, home)
-  })
+  ending = with ScreenIo = display.Interruptible { screen } {
+    ui.run_without_undo(options, (edit provider) => with ui.View = edit provider {
+      show_and_save(edit state, home)
+    })
+  }
 
   if home is some(folder) and state.stage is not :saved_and_quit {
     // A signal cancels this task.
@@ -133,7 +150,7 @@ fn run_and_save(edit state: App, home: read LockedFolder?) -> ui.Ending {
 // Takes over the terminal for the game, and returns the exit code.
 fn play(edit state: App, home: read LockedFolder?) -> u8 {
   (ending, received) = terminal.full_screen(time_to_stop, screen => with ScreenIo = screen.io() {
-    run_and_save(edit state, home)
+    run_and_save(edit state, home, screen)
   }) catch e {
     return io.report(1, "workshop: can't use the terminal: {e}")
   }

@@ -11,6 +11,9 @@ import ./widgets
 
 const leaves_full_screen = "\x1b[?1049l"
 
+// An h after this turns the mode on, and an l turns it off.
+const paste_mode = "\x1b[?2004"
+
 fn screen(game: HostProcess) -> Text {
   var pane = tui.Pane.new(80, 24, 0)
   _ = pane.push(game.terminal_output().bytes)
@@ -61,10 +64,35 @@ test "however it's stopped, the shop is saved and the terminal is put back" with
     }
 
     expect game.wait_for_exit(1s) == code and game.terminal_output().contains(leaves_full_screen)
+    expect game.terminal_output().split_text(paste_mode).last()?.starts_with("l") == true
 
     again = start_command("shop", has_terminal: true)
     press(again, "", "750 µm")
     quit(again)
+  })
+}
+
+test "a signal that comes during another save loses nothing" with scenarios {
+  (keys, delay) = (each("q", "\x03"), each(0..12))
+  scenarios.run(main, autostart: false, () => {
+    game = start_marked("shop")
+    game.type_text(keys)
+    wait(1ms * delay)
+    game.signal(:term)
+    expect game.wait_for_exit(1s) is not none
+    expect saved_shop().station(:lathe).orders.tolerance == 750
+  })
+}
+
+test "the screen is drawn again after each resize" with scenarios {
+  scenarios.run(main, autostart: false, () => {
+    game = start_marked("shop")
+    for (columns, tab) in [(60, "1:Flr"), (80, "1:Floor")] {
+      game.resize(columns, 24)
+      press(game, "", tab)
+    }
+
+    quit(game)
   })
 }
 

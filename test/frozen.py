@@ -22,6 +22,7 @@ import time
 OLD_SAVE = pathlib.Path(__file__).resolve().parent.parent / "src/old_saves/commissions.save"
 SIGNALS = [signal.SIGTERM, signal.SIGHUP, signal.SIGINT, signal.SIGQUIT]
 SECONDS_TO_END = 12
+ENTERS_FULL_SCREEN = r"\[\?1049h"
 LEAVES_FULL_SCREEN = r"\[\?1049l"
 
 
@@ -106,6 +107,15 @@ def never_frozen(game):
     return game.hours_shown()[-1]
 
 
+def stopped_and_continued(game):
+    game.press("", "day 168 ")
+    game.send(signal.SIGSTOP)
+    game.wait(1, is_frozen=False)
+    game.send(signal.SIGCONT)
+    game.press("", ENTERS_FULL_SCREEN)
+    return game.hours_shown()[-1]
+
+
 def left_unread(game):
     """The terminal's buffer fills in the middle of a frame. The shop runs on to about day 184."""
     game.press("", "day 176 ")
@@ -179,7 +189,8 @@ def check(play, event, number):
 
 
 def main():
-    cases = {(play, "nothing", number) for play in [never_frozen] + FREEZES for number in SIGNALS}
+    plays = [never_frozen, stopped_and_continued] + FREEZES
+    cases = {(play, "nothing", number) for play in plays for number in SIGNALS}
     cases |= {(play, event, signal.SIGTERM) for play in FREEZES for event in EVENTS}
     with concurrent.futures.ThreadPoolExecutor(len(cases)) as pool:
         runs = {case: pool.submit(check, *case) for case in cases}
