@@ -710,6 +710,14 @@ test "every clock is listed, newest first, and the cursor stays on its clock" {
   expect player.press(up).contains("▶ chronometer") and player.state.shop.commissions.open is none
 }
 
+test "a Left too many from a clock's parts, and then Enter twice, spends nothing" {
+  var player = Player.in_shop(shop.with_a_clock(100_000))
+  player.deliver(:mantel, 8)
+  money = player.state.shop.books.money
+  _ = player.press("5{down.repeat(4)}\r{left}{left}\r\r")
+  expect player.state.shop.books.money == money
+}
+
 test "the ledger only goes back to a clock that the player came from" {
   var player = with_mantel_clock()
   expect player.press("{down.repeat(4)}\r\r4{left}").contains("Pedigree")
