@@ -32,6 +32,9 @@ claim never uses try_to_save except [run_and_save]
 // Nothing else quits the game.
 claim never uses ui.quit except [show_and_save]
 
+// Nothing else pays an outlay.
+claim never uses Shop.take_commission except [view.show]
+
 // A name can come to mean another folder, so nothing is locked, read or written by its path.
 claim never uses files except [
   io.Folder.open_or_create,
