@@ -19,6 +19,7 @@ None.
 13. A machine that's short of its twelve never starts a replacement that a machine with its twelve can cut.
 14. Until a machine has its twelve, and whenever no commission is open, a replacement's maker is chosen by the readings alone.
 15. One signal never loses my play, so long as the disk can take the save.
+16. No outlay is paid unless I've said yes to that commission, and saying no changes nothing in my shop.
 
 ## Other rules
 - Screws, bearings and clock parts each get a permanent record. Other goods, such as hinges, are only counted.
@@ -34,6 +35,7 @@ None.
 - Errors run from 1 to 2,000 µm, where a machine is as loose as it can get.
 - Clock parts beyond the twelve that a clock needs count toward later clocks. The game has no end.
 - A commission needs a first clock, its outlay and no other commission open. The Clocks page gives the first of those that's missing, in the order clock, open commission, money. The outlay is never returned, and the days run from the hour that it's taken.
+- Enter on a commission that may be taken asks first, naming the clock and its outlay, and the shop waits. Only `y` takes it. `n` or Escape goes back, `q` does what it does on a notice, and other keys do nothing. A commission that can't be taken asks nothing.
 - A machine that's short of its twelve cuts a piece for the commission if its last inspection meets that tolerance, even with its orders stopped. The job takes the usual 14 hours. A good piece earns the usual $180, counts as Sold and is set aside, and any other is scrap, even within 24 µm.
 - Only a job that was started for a commission counts toward it, and not one that was started for an earlier one of the same kind. Pieces that are set aside or delivered don't count toward ordinary clocks.
 - The fee is paid in the hour that the 36th piece is finished, up to and including the deadline's hour. Otherwise the commission lapses in that hour, before new jobs start. Giving it up is a lapse too. A delivery and a lapse make the news.

@@ -26,7 +26,12 @@ pub fn Speed.beat(self) -> Duration { 400ms / @factor }
 
 pub fn Speed.next(self) -> Speed { Speed.all[(Int(self) + 1) % Speed.all.size] }
 
-pub type Dialog = help | first_clock(hour: Size) | confirm_quit | confirm_give_up
+pub type Dialog =
+  | help
+  | first_clock(hour: Size)
+  | confirm_quit
+  | confirm_take(Design)
+  | confirm_give_up
 
 // In a game with a folder, q only asks for a save. Once that has worked, the game is over.
 pub type Stage = playing | saving_to_quit | saved_and_quit

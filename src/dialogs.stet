@@ -1,6 +1,8 @@
 // The boxes that open over a page.
 import extra/term_ui as ui
 import ./app { App }
+import ./commissions { Design }
+import ./shop { Shop }
 import ./widgets
 
 const help = """
@@ -34,14 +36,21 @@ const clock = """
 const pendulum = ["│ o   │", "│  o  │", "│   o │", "│  o  │"]
 
 pub fn show(edit state: App) {
-  // The only answer that changes the shop is a yes to giving up.
+  // The only answer that changes the shop is a yes to taking a commission, or to giving one up.
   claim identical(state.shop, old state.shop)
-    or (old state.dialog is some(:confirm_give_up) and ui.is_pressed(:char('y')) returned true)
+    or (old state.dialog is some(:confirm_take(_) | :confirm_give_up)
+      and ui.is_pressed(:char('y')) returned true)
+
+  // No outlay is paid unless the player says yes to that commission.
+  claim before Shop.take_commission(_, design) {
+    old state.dialog == :confirm_take(design) and ui.is_pressed(:char('y')) returned true
+  }
 
   dialog = state.dialog else return
   match dialog {
     :help => notice(edit state, "The Workshop Runs Itself", 80, () => ui.text(help))
     :confirm_quit => confirm_quit(edit state)
+    :confirm_take(design) => confirm_take(edit state, design)
     :confirm_give_up => confirm_give_up(edit state)
     :first_clock(hour) => {
       swing = pendulum[state.shop.hour % pendulum.size]
@@ -91,6 +100,20 @@ fn confirm_quit(edit state: App) {
     ui.text(explanation)
     if ui.is_pressed(:char('y'), help: "quit") { ui.quit() }
     if ui.is_pressed(:char('n'), help: "stay") or ui.is_pressed(:escape) { state.dialog = none }
+    ui.key_help()
+  })
+}
+
+fn confirm_take(edit state: App, design: Design) {
+  ui.dialog("take", "Take the {design.title}?", width: :fixed(50), gap: 1, () => {
+    ui.text("Its outlay of ${design.outlay.with_commas()} is paid now, and is never returned.")
+    if ui.is_pressed(:char('y'), help: "take it") {
+      state.shop.take_commission(design)
+      state.dialog = none
+    }
+
+    if ui.is_pressed(:char('n'), help: "go back") or ui.is_pressed(:escape) { state.dialog = none }
+    if ui.is_pressed(:char('q')) { request_quit(edit state) }
     ui.key_help()
   })
 }

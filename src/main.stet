@@ -8,6 +8,7 @@ import system
 import terminal
 import extra/term_ui as ui
 import ./app { App }
+import ./dialogs
 import ./display
 import ./saving { LockedFolder }
 import ./shop { Shop }
@@ -33,7 +34,7 @@ claim never uses try_to_save except [run_and_save]
 claim never uses ui.quit except [show_and_save]
 
 // Nothing else pays an outlay.
-claim never uses Shop.take_commission except [view.show]
+claim never uses Shop.take_commission except [dialogs.show]
 
 // A name can come to mean another folder, so nothing is locked, read or written by its path.
 claim never uses files except [

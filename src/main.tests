@@ -504,7 +504,7 @@ fn play_until(keys: Str, hour: Int) {
 test "a commission is delivered just the same if the game is closed along the way" with scenarios {
   scenarios.run(main, autostart: false, () => {
     write_save(shop.on_day_131())
-    play_until("5\r", 24 * 134)
+    play_until("5\ry", 24 * 134)
     expect saved_shop().hour == 24 * 134
     play_until("", 24 * 139 + 4)
 
@@ -526,8 +526,27 @@ test "q at the question of giving up saves the shop with its commission" with sc
   scenarios.run(main, autostart: false, () => {
     write_save(shop.on_day_131())
     game = start_command("shop", has_terminal: true)
-    press(game, " 5\rx", "Give up the mantel clock?")
+    press(game, " 5\ryx", "Give up the mantel clock?")
     quit(game)
     expect saved_shop().commissions.open is not none
+  })
+}
+
+test "q at the question of taking saves and leaves, and a y that follows it pays nothing"
+    with scenarios {
+  is_full = each(false, true)
+  scenarios.run(main, autostart: false, () => {
+    write_save(shop.on_day_131(seed: 2))
+    game = start_command("shop", has_terminal: true)
+    press(game, "5\x1b[B\x1b[B\r", "Take the regulator?")
+    if is_full {
+      fill_disk()
+      press(game, "q", question)
+      make_room()
+    }
+
+    game.type_text("qy")
+    expect game.wait_for_exit(1s) == 0
+    expect saved_shop().books.money == 26_687 and saved_shop().commissions.open is none
   })
 }

@@ -7,19 +7,13 @@ import ./pages/clocks
 import ./pages/floor
 import ./pages/pedigree
 import ./pages/supplies
-import ./shop { Shop }
 import ./widgets
 
 // This runs again after every key or timer, so the state only changes inside a handler.
 pub fn show(edit state: App) {
-  // The shop waits while it asks whether to quit, or to give up.
-  claim if old state.dialog is some(:confirm_quit | :confirm_give_up) {
+  // The shop waits while it asks whether to quit, to take a commission or to give one up.
+  claim if old state.dialog is some(:confirm_quit | :confirm_take(_) | :confirm_give_up) {
     state.shop.hour == old state.shop.hour
-  }
-
-  // No outlay is paid unless the player was asked, and says yes.
-  claim before Shop.take_commission(_, _) {
-    old state.dialog is not none and ui.is_pressed(:char('y')) returned true
   }
 
   if state.is_running() and ui.every("hour", state.speed.beat()) { state.run_hour() }

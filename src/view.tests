@@ -206,8 +206,8 @@ fn Player.mash(edit self, choices: [u8], size: (Size, Size)) {
     events = @session.active_events()
     @session.send_event(events[choice % events.size])
 
-    // The game is proved to wait at this question, so its commission can't lapse behind it.
-    if @state.dialog is not some(:confirm_give_up) {
+    // The game is proved to wait at these questions, so the shop can't change behind them.
+    if @state.dialog is not some(:confirm_take(_) | :confirm_give_up) {
       for _ in 0..5 { @state.run_hour() }
     }
 
@@ -547,22 +547,82 @@ test "the clocks page shows the terms, and refuses a shop that has no clock" {
   }
 }
 
-test "enter takes the selected commission, or the page says why not and nothing changes" {
+test "enter and y take the selected commission, or the page says why not and nothing changes" {
   var player = Player.in_shop(shop.on_day_131())
   before = bytes.encode(player.state.shop)
   expect player.press("5{down}{down}{down}\r").contains("isn't enough money")
   expect bytes.encode(player.state.shop) == before
 
-  screen = player.press("{up}{up}{up}\r")
+  screen = player.press("{up}{up}{up}\ry")
   expect screen.contains("$27,355") and screen.contains("already open")
   taken = bytes.encode(player.state.shop)
   expect player.press("\r{down}\r").contains("already open")
   expect bytes.encode(player.state.shop) == taken
 }
 
+test "enter asks about the selected commission, and y pays its outlay once" {
+  (design, outlay, time_left) = each(
+    (Design.mantel, 2000, "16d 0h left"),
+    (Design.longcase, 6000, "18d 0h left"),
+    (Design.regulator, 20_000, "22d 0h left"),
+    (Design.chronometer, 75_000, "40d 0h left"),
+  )
+  var player = Player.in_shop(shop.with_a_clock(200_000))
+  screen = player.press("5{down.repeat(Int(design))}y\r")
+  for text in [
+    "Take the {design.title}?",
+    "outlay of ${outlay.with_commas()} is paid now",
+    "never returned.",
+    "y take it",
+    "n go back",
+  ] {
+    expect screen.contains(text)
+  }
+
+  expect player.state.shop.books.money == 200_000
+  expect player.press("yy").contains(time_left)
+  expect player.state.shop.books.money == 200_000 - outlay
+}
+
+test "the shop waits at that question, where other keys do nothing, and a no changes nothing" {
+  var player = Player.in_shop(shop.on_day_131(seed: 2))
+  screen_before = player.press("5{down}{down}")
+  shop_before = bytes.encode(player.state.shop)
+  expect screen_before.contains("$26,687") and screen_before.contains("▶ regulator")
+  asking = player.press("\r")
+  for key in ["\r", down, up, left, " ", "x", "Y", "f", "?", "1", "\t"] {
+    expect player.press(key) == asking
+  }
+
+  expect player.watch(2s) == asking
+  expect player.press(each("n", "\x1b")) == screen_before
+  expect bytes.encode(player.state.shop) == shop_before
+  taken = player.press("\ry")
+  expect taken.contains("$6,687") and taken.contains("22d 0h left")
+  expect player.press("y") == taken
+}
+
+test "a commission that can't be taken asks nothing" {
+  var player = Player.in_shop(match each(shop.Refusal.all) {
+    :no_first_clock => Shop(1)
+    :already_open => shop.with_regulator([0, 0, 0], [8, 8, 8])
+    :too_dear => shop.on_day_131(seed: 2)
+  })
+
+  screen = player.press("5{up}")
+  expect player.press("\r") == screen and player.press("y") == screen
+}
+
+test "q at the question of taking asks to quit, and its y pays nothing" {
+  var player = Player.in_shop(shop.on_day_131())
+  expect player.press("5\rq").contains("Close the shop for good?")
+  _ = player.press("y")
+  expect player.session.has_quit() and player.state.shop.commissions.open is none
+}
+
 test "the floor and the clocks page show the open commission, its counts and the time left" {
   var player = Player.in_shop(shop.with_a_clock(6000))
-  expect player.press("5{down}\r").contains("0/12 pinions, 18d 0h left")
+  expect player.press("5{down}\ry").contains("0/12 pinions, 18d 0h left")
   for at, count in [12, 10, 11] {
     shop.make_pieces(edit player.state.shop, Tool.all[at], count)
   }
@@ -594,7 +654,7 @@ test "the floor tells of a lapse, and of the ordinary clock that its pieces fini
 
 test "the news and the ledger call a commission's piece scrap, even within 24 µm" {
   var player = Player.in_shop(shop.with_a_clock(6000, reading: 14))
-  _ = player.press("5{down}\r")
+  _ = player.press("5{down}\ry")
   player.state.run_hour()
   shop.end_job(edit player.state.shop, :lathe, 15)
   expect player.news()[0] == "day 1 01:00 Scrap from the lathe: a clock arbor at 15 µm, over 14."
@@ -606,7 +666,7 @@ test "the news and the ledger call a commission's piece scrap, even within 24 µ
 
 test "the foreman says to press r for a machine that's too loose for the commission" {
   var player = Player.in_shop(shop.with_a_clock(20_000, reading: 12, wear_limit: 1))
-  expect player.press("5{down}{down}\r1")
+  expect player.press("5{down}{down}\ry1")
     .contains("Foreman: The lathe reads over the commission's 11 µm. Select it and press r.")
   expect player.press("r").contains("Foreman: The drill reads over")
   expect player.press("{right}r")
@@ -615,7 +675,7 @@ test "the foreman says to press r for a machine that's too loose for the commiss
 
 test "x asks while the shop waits, and declining changes nothing" {
   var player = Player.in_shop(shop.with_a_clock(30_000))
-  _ = player.press("5\r{each(Page.all).key}")
+  _ = player.press("5\ry{each(Page.all).key}")
   screen_before = player.watch(1s)
   shop_before = bytes.encode(player.state.shop)
   expect player.press("x").contains("Give up the mantel clock?")
@@ -628,22 +688,22 @@ test "x asks while the shop waits, and declining changes nothing" {
 test "y gives the commission up, and another can be taken at once" {
   var player = Player.in_shop(shop.with_a_clock(22_000))
   expect not player.press("5x").contains("Give up")
-  expect player.press("{down}{down}\rxy").contains("No commission is open.")
-  expect player.press("{up}{up}\r").contains("Mantel clock, 18 µm: 0/12 arbors")
+  expect player.press("{down}{down}\ryxy").contains("No commission is open.")
+  expect player.press("{up}{up}\ry").contains("Mantel clock, 18 µm: 0/12 arbors")
   expect player.news()[0] == "day 1 00:00 The commission for a regulator has lapsed."
   expect player.state.shop.books.money == 0
 }
 
 test "q at that question asks to quit, and its y doesn't give the commission up" {
   var player = Player.in_shop(shop.on_day_131())
-  expect player.press("5\rxq").contains("Close the shop for good?")
+  expect player.press("5\ryxq").contains("Close the shop for good?")
   _ = player.press("y")
   expect player.session.has_quit() and player.state.shop.commissions.open is not none
 }
 
 fn with_mantel_clock() -> Player {
   var player = Player.in_shop(shop.on_day_131())
-  _ = player.press("5\r")
+  _ = player.press("5\ry")
   while player.state.shop.commissions.open is not none { player.state.run_hour() }
   player
 }
@@ -726,10 +786,10 @@ test "the ledger only goes back to a clock that the player came from" {
 
 test "the ledger says what became of a piece that's in no delivered clock" {
   var player = Player.in_shop(shop.with_a_clock(12_000))
-  _ = player.press("5{down}\r")
+  _ = player.press("5{down}\ry")
   shop.make_pieces(edit player.state.shop, :drill, 1)
   expect player.press("4").contains("Set aside for the longcase clock")
-  screen = player.press("xy5\r4")
+  screen = player.press("xy5\ry4")
   expect screen.contains("8 µm as cut, fit for a clock")
   expect screen.contains("Cut for a longcase clock that lapsed")
 }
@@ -749,7 +809,7 @@ test "no key or size of screen crashes it once there are commissions" (
   set_time_limit(120s)
   var player = Player.in_shop(shop.with_a_clock(100_000))
   for _ in 0..2 { player.deliver(:mantel, 8) }
-  _ = player.press("5\r{down.repeat(4)}")
+  _ = player.press("5\ry{down.repeat(4)}")
   player.mash(choices, (columns, rows))
 }
 

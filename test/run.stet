@@ -72,7 +72,8 @@ fn main() {
     (" ", "Mantel clock, 18 µm"),
     ("5x", "Give up the mantel clock?"),
     ("y", "No commission is open"),
-    ("\r", "16d 0h left"),
+    ("\r", "Take the mantel clock?"),
+    ("y", "16d 0h left"),
     ("\x1b[B\x1b[B\x1b[B\x1b[B\x1b[F\r\x1b[F\r", "In the mantel clock of day 480"),
   ])
 }

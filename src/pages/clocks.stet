@@ -10,6 +10,8 @@ import ../shop { Shop }
 import ../widgets
 
 pub fn show(edit state: App) {
+  claim identical(state.shop, old state.shop)
+
   ui.panel("Commissions", height: :fit, padding: (1, 0), () => {
     offer_columns("  Commission", ["Tolerance", "Days", "Outlay", "Fee"], widgets.strong)
     for design in Design.all {
@@ -47,7 +49,7 @@ fn offer_keys(edit state: App, design: Design) {
 
   state.choice = :offer(Design.all[widgets.step(Int(design), Design.all.size, :up, :down)])
   if state.shop.refusal(design) is none and ui.is_pressed(:enter) {
-    state.shop.take_commission(design)
+    state.dialog = :confirm_take(design)
   }
 }
 
@@ -164,7 +166,7 @@ fn prospect(workshop: Shop, choice: Choice) -> (Text, Style) {
   }
 
   refusal = workshop.refusal(design)
-    else return ("Enter takes it, and pays its outlay, which is never returned.", widgets.plain)
+    else return ("Enter asks whether to take it. Its outlay is never returned.", widgets.plain)
   reason: Text = match refusal {
     :no_first_clock => "You need a first clock before you can take a commission."
     :already_open => "A commission is already open, and you can only take one at a time."
