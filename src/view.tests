@@ -218,6 +218,7 @@ fn Player.mash(edit self, choices: [u8], size: (Size, Size)) {
 // These shops are described in saving.tests. They give the screens figures that never change.
 const young_save: [u8] = embed "old_saves/young.save"
 const clockmaker_save: [u8] = embed "old_saves/clockmaker.save"
+const commissions_save: [u8] = embed "old_saves/commissions.save"
 
 fn Player.opening(save: [u8]) -> Player {
   var player = Player()
@@ -522,6 +523,15 @@ test "the longest line of scrap fits beside the longest date" {
   shop.add_news(edit player.state.shop, List.filled(200, scrapped_hinge))
   expect player.news()
     == ["day 9999008 08:00 Scrap ×200, last: grinder's rough hinge at 501 µm, over 500.", ""]
+}
+
+test "news that just fits is whole, and news that doesn't ends in an ellipsis" {
+  (columns, ending) = each((68, "generation 58."), (67, "generation 5…"), (66, "generation …"))
+  var player = Player.opening(commissions_save)
+  player.session.resize((columns, 24))
+  expect player.press("")
+    .lines()
+    .has(" day 164 14:00  Fitted drill bearing #478: 10 → 4 µm, {ending}")
 }
 
 fn Player.in_shop(take workshop: Shop) -> Player {
