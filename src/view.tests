@@ -534,6 +534,28 @@ test "news that just fits is whole, and news that doesn't ends in an ellipsis" {
     .has(" day 164 14:00  Fitted drill bearing #478: 10 → 4 µm, {ending}")
 }
 
+test "at every width, each line of news is whole or has an ellipsis in the last column" {
+  var player = Player.opening(each(young_save, clockmaker_save, commissions_save))
+  player.session.resize((200, 120))
+  whole = player.press("")
+  expect whole.count("\n day ") > 5
+  for columns in 1..=90 {
+    player.session.resize((columns, 120))
+    screen = player.press("")
+    shown = screen.lines()
+    for row, line in whole.lines() {
+      if not line.starts_with(" day ") { continue }
+      expect if line.char_count() <= columns {
+        shown[row] == line
+      } else {
+        shown[row].strip_suffix("…") is some(start)
+          and line.starts_with(start)
+          and start.char_count() == columns - 1
+      }
+    }
+  }
+}
+
 fn Player.in_shop(take workshop: Shop) -> Player {
   var player = Player()
   player.state.shop = workshop
