@@ -20,6 +20,7 @@ None.
 14. Until a machine has its twelve, and whenever no commission is open, a replacement's maker is chosen by the readings alone.
 15. One signal never loses my play, so long as the disk can take the save.
 16. No outlay is paid unless I've said yes to that commission, and saying no changes nothing in my shop.
+17. The news never shows part of a line as if it were the whole.
 
 ## Other rules
 - Screws, bearings and clock parts each get a permanent record. Other goods, such as hinges, are only counted.
@@ -46,6 +47,7 @@ None.
 - He mentions a stopped good only if no commission is open and it's the best-paid one that its machine could make, and after his more pressing advice.
 - With no commission open, he never asks for a "Replace at wear" under 3 µm. Nor does he ask for it to go back up after a commission.
 - Scrap with no other news in between is one line, from whichever machines, with the count and the latest piece. The shop remembers 200 items of news, so that's the most that it counts.
+- A line of news that doesn't fit ends in "…" in the last column. One that fits exactly is shown whole.
 - Money is shown in full where the header has room for it beside the word "paused", whether or not the game is paused. Otherwise it's in millions, rounded down to one decimal, as "$33.8M". So are Sold and Scrap from 1,000,000 up. Only what's shown is rounded. Under 80 columns that can show a small sum in millions, though one under $1,000 stays in full.
 - The header shortens the pages' names before it shortens the money.
 - At 80 columns the whole header shows up to day 9999999 and $9999.9M.

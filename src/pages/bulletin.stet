@@ -1,6 +1,6 @@
 // What's under the machines: the next goal, the foreman's advice and the news.
 import extra/term_ui as ui
-import extra/tui { Style }
+import extra/tui { Run, Style }
 import ../foreman { Advice }
 import ../goods { Good, pieces_per_clock }
 import ../ledger { Ledger }
@@ -15,15 +15,17 @@ pub fn show(workshop: Shop) {
     ui.label(" Foreman: {words(advice)}", style: widgets.warning)
   }
 
-  ui.canvas((edit frame) => {
+  ui.with_size((_, rows) => {
     var unshown = workshop.news[..]
-    for row in 0..frame.rows {
+    for _ in 0..rows {
       item = unshown.last() else break
       count = items_on_last_line(unshown)
       date = widgets.date(item.hour)
       (text, style) = headline(workshop.ledger, item.event, count)
-      frame.put(1, row, date, widgets.muted)
-      frame.put(date.size + 3, row, text, style)
+      ui.styled_text(
+        [Run { text: " {date}  ", style: widgets.muted }, Run { text, style }],
+        wraps: false,
+      )
       unshown = unshown[..unshown.size - count]
     }
   })
