@@ -705,6 +705,61 @@ test "the foreman says to press r for a machine that's too loose for the commiss
     .contains("The grinder reads over the commission's 11 µm. Select it and press r.")
 }
 
+// Two days into a regulator, with all machines on wear 1.
+fn making_a_regulator() -> Player {
+  var player = Player.in_shop(shop.on_day_131(seed: 2))
+  _ = player.press("{up}{up}--a5{down}{down}\ry1{up}")
+  for _ in 0..48 { player.state.run_hour() }
+  expect player.state.shop.stations.map(station => station.machine.reading()) == [9, 9, 8]
+  player
+}
+
+// What the foreman says after these keys are typed.
+fn Player.advice(edit self, keys: Str) -> Text? {
+  screen = @press(keys)
+  copy (try screen.cut_text(" Foreman: ").1).cut('\n').0
+}
+
+fn needs_care(name: Str) -> Text {
+  "This clock needs care. Lower the {name}'s \"Inspect every\" to 12 h."
+}
+
+fn goods_wear(name: Str) -> Text {
+  "Goods wear the {name}. Press 2 and stop them all for this clock."
+}
+
+// Stops the selected machine's own goods, apart from hinges, and leaves the cursor on those.
+fn Player.stop_finer_goods(edit self) {
+  for good in Good.all[1..] {
+    _ = @press("2{down}")
+    if goods.suits(good, @state.tool) { _ = @press("\r") }
+  }
+
+  _ = @press("{down}1")
+}
+
+test "for a regulator, the foreman asks for closer inspections and then for goods to stop" {
+  var player = making_a_regulator()
+  expect player.advice("") == needs_care("lathe")
+  expect player.advice(each("-", "--")) == needs_care("drill")
+  expect player.advice("{right}-") == needs_care("grinder")
+  _ = player.press("{right}-a")
+  for name in ["lathe", "drill", "grinder"] {
+    expect player.advice(right) == goods_wear(name)
+    player.stop_finer_goods()
+    expect player.advice("") == goods_wear(name)
+    _ = player.press("2\r1")
+  }
+
+  expect player.advice("") is none
+
+  // His other advice comes first, and afterward he only asks for the goods back.
+  expect player.advice("{right}+") == needs_care("lathe")
+  expect player.advice("{right}{up}-")
+    == "Errors are inherited. Raise the drill's \"Hand passes\" to 5."
+  expect player.advice("+xy") == "The lathe's clock arbors are stopped. Press 2 to resume them."
+}
+
 test "x asks while the shop waits, and declining changes nothing" {
   var player = Player.in_shop(shop.with_a_clock(30_000))
   _ = player.press("5\ry{each(Page.all).key}")
