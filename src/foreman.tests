@@ -180,3 +180,25 @@ test "his advice delivers a mantel clock, and then a longcase clock" {
     expect workshop.commissions.delivered.last()?.design == design
   }
 }
+
+// A ready shop that heeds him every hour, and takes this commission once it has the outlay.
+fn advice_delivers(design: Design, seed: Int) -> Bool {
+  var workshop = shop.on_day_131(seed)
+  while workshop.commissions.taken == 0 or workshop.commissions.open is not none {
+    if workshop.refusal(design) is none { workshop.take_commission(design) }
+    if advice(workshop) is some(given) { follow(edit workshop, given) }
+    workshop.run_hour()
+  }
+
+  not workshop.commissions.delivered.is_empty()
+}
+
+test "his advice delivers each kind of clock in at least two shops out of three" {
+  design = each(Design.all)
+  var delivered = 0
+  for seed in 0..30 {
+    if advice_delivers(design, seed) { delivered += 1 }
+  }
+
+  expect delivered >= 20
+}
