@@ -45,7 +45,9 @@ None.
 - The Clocks page lists the clocks that were delivered on commission, newest first, and not ordinary ones. The Ledger names such a clock by its kind and the hour of its delivery.
 - The foreman says to press `r` for a machine that's short of its twelve, reads over the commission's tolerance and has no replacement coming, as urgently as for one that can't make hinges.
 - He mentions a stopped good only if no commission is open and it's the best-paid one that its machine could make, and after his more pressing advice.
-- With no commission open, he never asks for a "Replace at wear" under 3 µm. Nor does he ask for it to go back up after a commission.
+- While a regulator or a chronometer is open, and he has nothing else to say, he asks for any "Inspect every" that's over 12 hours to be lowered to 12. After that he asks for a machine's goods to be stopped, if any of its own is on order, whatever it reads. Each time he names the first such machine of lathe, drill and grinder, even if it has its twelve.
+- He doesn't warn when a machine with its twelve will cut a worse part. "Cut within" prevents that.
+- With no commission open, he never asks for a "Replace at wear" under 3 µm. Nor does he ask for that or "Inspect every" to go back up after a commission.
 - Scrap with no other news in between is one line, from whichever machines, with the count and the latest piece. The shop remembers 200 items of news, so that's the most that it counts.
 - A line of news that doesn't fit ends in "…" in the last column. One that fits exactly is shown whole.
 - Money is shown in full where the header has room for it beside the word "paused", whether or not the game is paused. Otherwise it's in millions, rounded down to one decimal, as "$33.8M". So are Sold and Scrap from 1,000,000 up. Only what's shown is rounded. Under 80 columns that can show a small sum in millions, though one under $1,000 stays in full.

@@ -11,6 +11,7 @@ const passes_to_improve = 4
 pub const advised_passes = 5
 
 const advised_interval = 24
+pub const interval_for_finest_clocks = 12
 
 // A lower limit earns less, unless a commission needs the accuracy.
 const least_paying_wear_limit = 3
@@ -24,6 +25,8 @@ pub type Advice =
   | replace_sooner(Tool)
   | buy(Upgrade)
   | resume(Tool, Good)
+  | inspect_for_clock(Tool)
+  | stop_goods(Tool)
 
 // The most pressing thing to do.
 pub fn advice(workshop: Shop) -> Advice? {
@@ -53,7 +56,8 @@ pub fn advice(workshop: Shop) -> Advice? {
     }
   }
 
-  :finish_more(try with_fewer_passes(workshop, advised_passes))
+  if with_fewer_passes(workshop, advised_passes) is some(tool) { return :finish_more(tool) }
+  finest_clock_advice(workshop)
 }
 
 // He only judges how true a machine is by an inspection of the parts that it has now.
@@ -99,6 +103,24 @@ fn upkeep_advice(workshop: Shop, tool: Tool) -> Advice? {
   least_limit = if workshop.commissions.open is none { least_paying_wear_limit } else { 1 }
   advised_limit = max((try reading) / 10 + 1, least_limit)
   if station.orders.wear_limit > advised_limit { :replace_sooner(tool) } else { none }
+}
+
+// Unseen wear, and the wear of making goods, can cost a shop one of these clocks.
+fn finest_clock_advice(workshop: Shop) -> Advice? {
+  open = try workshop.commissions.open
+  if open.commission.design is not :regulator | :chronometer { return none }
+
+  for tool in Tool.all {
+    if workshop.station(tool).orders.inspection_interval > interval_for_finest_clocks {
+      return :inspect_for_clock(tool)
+    }
+  }
+
+  :stop_goods(try Tool.all.first_where(tool => has_goods_on_order(workshop, tool)))
+}
+
+fn has_goods_on_order(workshop: Shop, tool: Tool) -> Bool {
+  Good.all.any(good => goods.suits(good, tool) and workshop.station(tool).orders.wants(good))
 }
 
 // The best-paid good that a machine may take, if that's stopped.

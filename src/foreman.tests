@@ -5,10 +5,14 @@ fn follow(edit workshop: Shop, given: Advice) {
     :finish_more(tool) => workshop.turn(tool, :passes, :up)
     :loosen_tolerance(tool) => workshop.turn(tool, :tolerance, :up)
     :rebuild(tool) | :rebuild_for(_, tool) => workshop.request_rebuild(tool)
-    :inspect_sooner(tool) => workshop.turn(tool, :inspection_interval, :down)
+    :inspect_sooner(tool) | :inspect_for_clock(tool) =>
+      workshop.turn(tool, :inspection_interval, :down)
     :replace_sooner(tool) => workshop.turn(tool, :wear_limit, :down)
     :buy(upgrade) => workshop.buy(upgrade)
     :resume(tool, good) => workshop.toggle_good(tool, good)
+    :stop_goods(tool) => for good in Good.all {
+      if workshop.station(tool).orders.wants(good) { workshop.toggle_good(tool, good) }
+    }
   }
 }
 
@@ -117,6 +121,11 @@ test "he asks for a wear limit as low as 3, and no lower" {
   expect advice(shop.with_readings(reading, wear_limit: each(1, 2, 3))) is none
 }
 
+// Lowers a machine's inspections from every 48 hours.
+fn inspect_every_12_hours(edit workshop: Shop, tool: Tool) {
+  for _ in 0..3 { workshop.turn(tool, :inspection_interval, :down) }
+}
+
 // A regulator is open, all goods are stopped, and the lathe has made this many arbors.
 fn on_a_regulator(arbors: Size, lathe_reading: Int) -> Shop {
   var workshop = shop.with_a_clock(20_000, wear_limit: 1)
@@ -127,9 +136,16 @@ fn on_a_regulator(arbors: Size, lathe_reading: Int) -> Shop {
   workshop
 }
 
+// The same, with the inspections that he asks for.
+fn taking_care(arbors: Size, lathe_reading: Int) -> Shop {
+  var workshop = on_a_regulator(arbors, lathe_reading)
+  for tool in Tool.all { inspect_every_12_hours(edit workshop, tool) }
+  workshop
+}
+
 test "he says to rebuild a machine that's too loose for the pieces that it's short of" {
   expect advice(on_a_regulator(each(0, 5, 11), 12)) == :rebuild_for(:regulator, :lathe)
-  expect advice(on_a_regulator(5, 11)) is none and advice(on_a_regulator(12, 12)) is none
+  expect advice(taking_care(5, 11)) is none and advice(taking_care(12, 12)) is none
 }
 
 test "he doesn't while its new parts are on their way, or are yet to be inspected" {
@@ -153,7 +169,7 @@ test "that comes before the machine's other upkeep, and after hand passes" {
 }
 
 test "stopped goods and a wear limit of 3 are judged by whether a commission is open" {
-  var workshop = on_a_regulator(5, 8)
+  var workshop = taking_care(5, 8)
   expect advice(workshop) is none
   for _ in 0..2 { workshop.turn(:lathe, :wear_limit, :up) }
   expect advice(workshop) == :replace_sooner(:lathe)
@@ -166,6 +182,44 @@ test "he counts a commission's scrap as a reason to inspect more often" {
   workshop.run_hour()
   shop.end_job(edit workshop, :drill, 12)
   expect advice(workshop) == :inspect_sooner(:drill)
+}
+
+test "only the two finest clocks need closer inspections, and then stopped goods" {
+  (design, needs_care) = each(
+    (Design.mantel, false),
+    (Design.longcase, false),
+    (Design.regulator, true),
+    (Design.chronometer, true),
+  )
+  var workshop = shop.with_a_clock(design.outlay, wear_limit: 1)
+  workshop.take_commission(design)
+
+  // It's the same for a lathe that has its twelve, and is too loose for most goods.
+  if each(false, true) {
+    shop.make_pieces(edit workshop, :lathe, 12)
+    shop.set_reading(edit workshop, :lathe, 500)
+  }
+
+  for tool in Tool.all {
+    expect advice(workshop) == if needs_care { Advice.inspect_for_clock(tool) } else { none }
+    inspect_every_12_hours(edit workshop, tool)
+  }
+
+  for tool in Tool.all {
+    expect advice(workshop) == if needs_care { Advice.stop_goods(tool) } else { none }
+    follow(edit workshop, :stop_goods(tool))
+  }
+
+  expect advice(workshop) is none
+}
+
+test "any one of a machine's own goods counts, whatever it reads, and no other good does" {
+  (tool, good) = (each(Tool.all), each(Good.all))
+  var workshop = taking_care(0, 8)
+  shop.set_reading(edit workshop, tool, each(8, 600))
+  workshop.request_rebuild(tool)
+  workshop.toggle_good(tool, good)
+  expect advice(workshop) == if goods.suits(good, tool) { Advice.stop_goods(tool) } else { none }
 }
 
 test "his advice delivers a mantel clock, and then a longcase clock" {

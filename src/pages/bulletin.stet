@@ -81,6 +81,8 @@ fn words(advice: Advice) -> Text {
     :buy(:hands) => "We can afford more hands at the bench. Press 3."
     :buy(upgrade) => "We can afford a better {upgrade.name}. Press 3."
     :resume(tool, good) => "The {tool.name}'s {good.title}s are stopped. Press 2 to resume them."
+    :inspect_for_clock(tool) => "This clock needs care. Lower the {tool.name}'s \"Inspect every\" to {foreman.interval_for_finest_clocks} h."
+    :stop_goods(tool) => "Goods wear the {tool.name}. Press 2 and stop them all for this clock."
   }
 }
 
