@@ -36,11 +36,13 @@ The owner has since answered all five. NOTES.md and README.md have what holds no
 - Saves: one cut short, two runs at once, the program piped into itself, and a kill during a save. A shop of a week at top speed (310 MB, and 830 MB of memory) opens in a second, and saves in about as long.
 
 ### Bugs, worst first
-There's one, and it's only in what's shown.
+There's one, and it's only in what's shown. It has since been fixed.
 
 1. **In a very old shop, the news gives the wrong generation.** Take `Shop(1)` with all machines on 5 passes, wear 3 and inspections every 24 hours. At each midnight buy one level each of hands, abrasive and oil, where there's the money. At every 40th midnight from the 160th, take a mantel clock. Save after 1,008,000 days, which is a week at top speed, and open that at 80 by 24. The Floor should say "generation 371296" of bearing #5038074, as the Ledger does, or show that the line is cut short, since README.md says that the game is drawn for 80 by 24. It says "day 1007999 00:00  Fitted grinder bearing #5038074: 10 → 4 µm, generation 37129", with no sign of the missing digit.
 
 ### For the owner to decide
+The owner has since answered all three. NOTES.md has what holds now.
+
 - **Should Enter ask before it pays an outlay?** On the Clocks page, Enter also opens a delivered clock, and Left from that list lands on the chronometer. So from a clock's parts, one Left too many and then Enter spent $75,000, which is never returned. README.md does say that Enter takes a commission.
 - **Should the foreman warn when a machine with its twelve will cut a much worse part?** At the usual "Cut within" of 500 µm, it gets the work over a far truer machine, as the ticket asks. In the 3,000 commissions, half of them on odd orders, 176 of the 7,234 such parts went to a machine that read at least twice what the other did. The worst read 86 µm.
 - **Should a run with no terminal start a shop?** `tmp/main fresh | cat` is refused, but leaves a new save in `fresh`. The first real run then opens without the help, and the shop is already running.
@@ -59,10 +61,12 @@ The code is the same as in the last review, so I read it and then tried what tha
 - Followed the foreman in 500 shops, to a first clock and then through each kind of commission. A first clock took the equivalent of 16 to 19 minutes at the normal speed.
 
 ### Bugs, worst first
-There's one new one, which loses up to 30 seconds of play. The last review's bug in the news is still open.
+There's one new one, which loses up to 30 seconds of play. The last review's bug in the news was still open. Both have since been fixed.
 
 1. **A signal doesn't save the shop if the terminal has frozen.** Copy src/old_saves/commissions.save to `shop/workshop.save`, and run `tmp/main shop` in a tmux of its own, at 80 by 24. Press `f` twice and watch for 6 seconds, to about day 176 and $50,565. Freeze the terminal with `kill -STOP` on that tmux server, wait 5 seconds, and `kill` the game. Once it has ended, `kill -CONT` the server and open the shop again. It should be at about day 184, as it is after the same steps without the freeze, since NOTES.md says that "Ctrl-C, a signal and a closed terminal try one last save", and nothing was wrong with the disk. The game ended 12 seconds after the signal, with no save and no message. The shop opened at day 166 08:00 with $28,235, so even the play from before the freeze was gone. SIGHUP and SIGINT do the same. So does SIGTERM on a bare pseudo-terminal that hasn't been read for 3 seconds.
 
 ### For the owner to decide
+The owner has since answered both. NOTES.md and README.md have what holds now.
+
 - **Should the shop wait while its terminal is frozen?** It runs on, but Space, `q` and Ctrl-C do nothing until the terminal takes output again. At top speed, about 25 days passed after Space was pressed, in 15 seconds, which is longer than three of the four commissions last.
 - **Should the foreman say more for the finest clocks?** README.md says to do what he says if you're stuck. Doing just that, every hour, delivered 58 of 500 chronometers, and lost the $75,000 on the rest. Also stopping all goods and setting 8 passes, which he never suggests, delivered 336. For regulators it was 284 and 413.
