@@ -145,6 +145,12 @@ def halted_while_suspended(game):
     termios.tcflow(game.terminal, termios.TCOOFF)
     time.sleep(1)
     game.send(signal.SIGCONT)
+
+    # Until the game has the keys again, the terminal would turn Ctrl-Z and Ctrl-C into signals.
+    deadline = time.monotonic() + 60
+    while termios.tcgetattr(game.terminal)[3] & termios.ISIG:
+        assert time.monotonic() < deadline, "it didn't take the keys back"
+        time.sleep(0.1)
     return game.hours_shown()[-1]
 
 
