@@ -1,5 +1,6 @@
 import ./books { Tally }
 import ./model { Model }
+import ./testing/steward
 
 fn Shop.run_for(edit self, hours: Size) {
   for _ in 0..hours { @run_hour() }
@@ -31,10 +32,6 @@ test "an inspection that's asked for comes once, after the job in hand" {
   expect shop.station(:drill).readings.size == 2 and shop.station(:lathe).readings.size == 1
 }
 
-fn Shop.set_all(edit self, dial: Dial, setting: Size) {
-  for edit station in @stations { station.orders.set(dial, setting) }
-}
-
 test "a replacement is cut on the truer of the other machines, finished and fitted" {
   (tool, expected_maker) = each((Tool.lathe, Tool.grinder), (Tool.grinder, Tool.drill))
   var shop = Shop(1)
@@ -50,18 +47,18 @@ test "a replacement is cut on the truer of the other machines, finished and fitt
 
 test "a replacement waits until a machine can meet its tolerance" {
   var shop = Shop(1)
-  shop.set_all(:tolerance, 200)
+  steward.set_all(edit shop, :tolerance, 200)
   shop.request_rebuild(:lathe)
   shop.run_for(40)
   expect shop.ledger.parts.size == 6 and shop.spares.wanted().size == 2
-  shop.set_all(:tolerance, 400)
+  steward.set_all(edit shop, :tolerance, 400)
   shop.run_for(20)
   expect shop.ledger.parts.size == 8
 }
 
 test "with no hand finishing, the whole shop drifts until it can't make a hinge" {
   var shop = Shop(each(0..5))
-  shop.set_all(:passes, 0)
+  steward.set_all(edit shop, :passes, 0)
   shop.run_for(24 * 60)
   expect shop.stations.all(station => station.readings.last() is some(error) and error > 500)
 }
@@ -72,8 +69,8 @@ test "a penniless shop that's as loose as can be is brought back by hand" {
     for slot in Slot.all { station.machine.wear_by(slot, parts.max_error) }
   }
 
-  shop.set_all(:tolerance, parts.max_error)
-  shop.set_all(:passes, 12)
+  steward.set_all(edit shop, :tolerance, parts.max_error)
+  steward.set_all(edit shop, :passes, 12)
   for tool in Tool.all { shop.request_rebuild(tool) }
 
   // The first six parts take 39 days, and the machines that are mended first wear as they wait.
@@ -138,16 +135,9 @@ test "an upgrade is paid for, and takes effect" {
 // Runs a shop for 150 days on good orders, and buys whatever it can.
 fn well_run(seed: Int, inspection_interval: Size) -> Shop {
   var shop = Shop(seed)
-  shop.set_all(:inspection_interval, inspection_interval)
-  shop.set_all(:wear_limit, 3)
-  shop.set_all(:passes, 6)
-  for _ in 0..150 {
-    shop.run_for(24)
-    for upgrade in Upgrade.all {
-      if shop.can_buy(upgrade) { shop.buy(upgrade) }
-    }
-  }
-
+  steward.set_good_orders(edit shop, passes: 6)
+  steward.set_all(edit shop, :inspection_interval, inspection_interval)
+  steward.run_days(edit shop, 150)
   shop
 }
 
@@ -327,14 +317,7 @@ fn Twins.run_hour(edit self) {
   }
 }
 
-fn Twins.buy_what_it_can(edit self) {
-  for upgrade in Upgrade.all {
-    if @shop.can_buy(upgrade) {
-      @spent += @shop.levels.next_offer(upgrade)?.price else panic("it can be bought")
-      @shop.buy(upgrade)
-    }
-  }
-}
+fn Twins.buy_what_it_can(edit self) { @spent += steward.buy_what_it_can(edit @shop) }
 
 test "whatever the player does, the shop agrees with the model" (
   seed: Int,
@@ -350,9 +333,7 @@ test "whatever the player does, the shop agrees with the model" (
 test "it agrees all the way to clocks, with a player who meddles" {
   seed = each(0..4)
   var twins = Twins(seed), whims = random.new(seed)
-  twins.shop.set_all(:inspection_interval, 24)
-  twins.shop.set_all(:wear_limit, 3)
-  twins.shop.set_all(:passes, 6)
+  steward.set_good_orders(edit twins.shop, passes: 6)
   for _ in 0..200 {
     twins.play(:wait(24))
     twins.buy_what_it_can()
@@ -360,7 +341,7 @@ test "it agrees all the way to clocks, with a player who meddles" {
     match whims.below(8) {
       0 => twins.play(:rebuild(tool))
       1 => twins.play(:inspect(tool))
-      2 => twins.shop.stations[Int(tool)].orders.passes = whims.between(5, 8)
+      2 => steward.set(edit twins.shop, tool, :passes, whims.between(5, 8))
       else => {}
     }
   }
@@ -370,10 +351,10 @@ test "it agrees all the way to clocks, with a player who meddles" {
 
 test "it agrees all the way to ruin" {
   var twins = Twins(each(0..4))
-  twins.shop.set_all(:inspection_interval, 6)
-  twins.shop.set_all(:tolerance, parts.max_error)
-  twins.shop.set_all(:wear_limit, 1)
-  twins.shop.set_all(:passes, 0)
+  steward.set_all(edit twins.shop, :inspection_interval, 6)
+  steward.set_all(edit twins.shop, :tolerance, parts.max_error)
+  steward.set_all(edit twins.shop, :wear_limit, 1)
+  steward.set_all(edit twins.shop, :passes, 0)
   for day in 0..100 {
     twins.play(:rebuild(Tool.all[day % 3]))
     twins.play(:wait(24))
@@ -437,9 +418,7 @@ fn expect_each_good_part_in_one_clock(shop: Shop) {
 test "it agrees through two years of commissions, with a player who meddles" {
   seed = each(0..6)
   var twins = Twins(seed), whims = random.new(seed)
-  twins.shop.set_all(:inspection_interval, 24)
-  twins.shop.set_all(:wear_limit, 3)
-  twins.shop.set_all(:passes, 6)
+  steward.set_good_orders(edit twins.shop, passes: 6)
   while twins.shop.hour < 24 * 730 {
     twins.play(:wait(u8(whims.below(48))))
     twins.buy_what_it_can()
@@ -449,7 +428,8 @@ test "it agrees through two years of commissions, with a player who meddles" {
       1 | 2 => twins.play(:rebuild(tool))
       3 => twins.play(:inspect(tool))
       4 if twins.model.clocks > 0 => twins.play(:toggle(tool, goods.clock_part(tool)))
-      5 if twins.model.clocks > 0 => twins.shop.set_all(:wear_limit, whims.between(1, 3))
+      5 if twins.model.clocks > 0 =>
+        steward.set_all(edit twins.shop, :wear_limit, whims.between(1, 3))
       else => {}
     }
 
@@ -557,8 +537,8 @@ pub fn fit_new_screw(edit shop: Shop, tool: Tool, error: Microns) {
 pub fn with_readings(error: Microns, wear_limit: Size = 3) -> Shop {
   var shop = Shop(1)
   shop.levels = Levels { hands: 3, abrasive: 3, oil: 3 }
-  shop.set_all(:passes, 5)
-  shop.set_all(:wear_limit, wear_limit)
+  steward.set_all(edit shop, :passes, 5)
+  steward.set_all(edit shop, :wear_limit, wear_limit)
   for tool in Tool.all { set_reading(edit shop, tool, error) }
   shop
 }
@@ -574,16 +554,8 @@ pub fn add_news(edit shop: Shop, events: [Event]) {
 // The shop that the cases for commissions start from, on day 131 00:00.
 pub fn on_day_131(seed: Int = 1) -> Shop {
   var shop = Shop(seed)
-  shop.set_all(:inspection_interval, 24)
-  shop.set_all(:wear_limit, 3)
-  shop.set_all(:passes, 5)
-  for _ in 0..130 {
-    shop.run_for(24)
-    for upgrade in Upgrade.all {
-      if shop.can_buy(upgrade) { shop.buy(upgrade) }
-    }
-  }
-
+  steward.set_good_orders(edit shop)
+  steward.run_days(edit shop, 130)
   shop
 }
 
@@ -867,7 +839,7 @@ test "the only machine that has its twelve has its own parts cut by one that's s
 test "a replacement goes by the readings again in the hour that the commission lapses" {
   var shop = with_screw_waiting()
   shop.hour = 24 * 22 - 2
-  shop.set_all(:inspection_interval, 24 * 30)
+  for edit station in shop.stations { station.orders.inspection_interval = 24 * 30 }
   shop.run_for(2)
   expect shop.commissions.open is none
   expect shop.activity(:drill) == :cutting(:replacement(grinder_screw, 500))
@@ -876,8 +848,8 @@ test "a replacement goes by the readings again in the hour that the commission l
 test "a longcase clock that's taken on day 131 of seed 2 is delivered on day 144 13:00" {
   var shop = on_day_131(seed: 2)
   expect shop.books.money == 26_687
-  shop.set_all(:wear_limit, 1)
-  shop.set_all(:passes, 8)
+  steward.set_all(edit shop, :wear_limit, 1)
+  steward.set_all(edit shop, :passes, 8)
   stop_goods(edit shop)
   shop.take_commission(:longcase)
   while shop.commissions.open is not none { shop.run_hour() }

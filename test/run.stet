@@ -6,7 +6,7 @@ import tasks
 import extra/tui
 import /src/saving
 import /src/shop { Shop }
-import /src/upgrades { Upgrade }
+import /src/testing/steward
 
 // This is eight hours of play at the top speed.
 const days_in_a_night = 48_000
@@ -53,9 +53,7 @@ fn leave_overnight(takes_commissions: Bool) {
   for _ in 0..24 * days_in_a_night {
     workshop.run_hour()
     if takes_commissions and workshop.refusal(:mantel) is none { workshop.take_commission(:mantel) }
-    for upgrade in Upgrade.all {
-      if workshop.can_buy(upgrade) { workshop.buy(upgrade) }
-    }
+    _ = steward.buy_what_it_can(edit workshop)
   }
 
   saving.save(home, workshop)

@@ -1,9 +1,8 @@
 // Checks the news of a shop that has run for a week at top speed.
 import extra/term_ui as ui
 import /src/app { App }
-import /src/parts { Tool }
 import /src/shop { Shop }
-import /src/upgrades { Upgrade }
+import /src/testing/steward
 import /src/view
 
 const latest_news =
@@ -11,20 +10,9 @@ const latest_news =
 
 fn week_old_shop() -> Shop {
   var workshop = Shop(1)
-
-  // That's 5 passes, inspections every 24 hours and a wear limit of 3.
-  for tool in Tool.all {
-    for _ in 0..2 { workshop.turn(tool, :passes, :up) }
-    for _ in 0..2 { workshop.turn(tool, :inspection_interval, :down) }
-    for _ in 0..4 { workshop.turn(tool, :wear_limit, :down) }
-  }
-
+  steward.set_good_orders(edit workshop)
   for day in 1..=1_008_000 {
-    for _ in 0..24 { workshop.run_hour() }
-    for upgrade in Upgrade.all {
-      if workshop.can_buy(upgrade) { workshop.buy(upgrade) }
-    }
-
+    steward.run_days(edit workshop, 1)
     if day >= 160 and day % 40 == 0 { workshop.take_commission(:mantel) }
   }
 
