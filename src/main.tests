@@ -1,12 +1,12 @@
 // These tests run the real main on a simulated machine, where waiting takes no time.
 import bytes
-import crc
 import extra/tui
 import server/scenarios {
   HostProcess, becomes_true, main_host, read_file, read_file_bytes, run_command, start_command,
   wait, write_file,
 }
 import ./app { Page }
+import ./testing/saves
 import ./widgets
 
 const leaves_full_screen = "\x1b[?1049l"
@@ -96,11 +96,9 @@ test "the screen is drawn again after each resize" with scenarios {
   })
 }
 
-const clockmaker_save: [u8] = embed "old_saves/clockmaker.save"
-
 test "it plays on from a save that an earlier build wrote" with scenarios {
   scenarios.run(main, autostart: false, () => {
-    write_file("shop/workshop.save", clockmaker_save)
+    write_file("shop/workshop.save", saves.clockmaker)
     game = start_command("shop", has_terminal: true)
     press(game, "", "$31,565")
     press(game, "", "Clock no. 4: 12/12 arbors, 9/12 wheels, 12/12 pinions")
@@ -140,7 +138,7 @@ fn files_in_shop() -> List<Text> {
 test "however a run lacks a terminal, it writes nothing in a shop's folder" with scenarios {
   (lack, has_save) = (each("terminal", "input", "output"), each(false, true))
   scenarios.run(main, autostart: false, () => {
-    write_file(if has_save { "shop/workshop.save" } else { "shop/backup" }, clockmaker_save)
+    write_file(if has_save { "shop/workshop.save" } else { "shop/backup" }, saves.clockmaker)
     files_before = files_in_shop()
     wait(1s)
     refused = match lack {
@@ -153,7 +151,7 @@ test "however a run lacks a terminal, it writes nothing in a shop's folder" with
     expect (refused.stderr() + refused.terminal_output()).contains("can't use the terminal")
     expect files_in_shop() == files_before
     expect not has_save
-      or (read_file_bytes("shop/workshop.save") is some(kept) and kept[..] == clockmaker_save)
+      or (read_file_bytes("shop/workshop.save") is some(kept) and kept[..] == saves.clockmaker)
   })
 }
 
@@ -176,7 +174,7 @@ test "a shop follows its folder to a new name, and spares the shop that takes th
   scenarios.run(main, autostart: false, () => {
     first = start_marked("shop")
     main_host().run_function(() => io.rename("shop", "moved") catch e { panic("{e}") })
-    write_file("shop/workshop.save", clockmaker_save)
+    write_file("shop/workshop.save", saves.clockmaker)
 
     // One way tries the autosave, and the other the save on leaving.
     if is_killed {
@@ -187,7 +185,7 @@ test "a shop follows its folder to a new name, and spares the shop that takes th
       quit(first)
     }
 
-    expect read_file_bytes("shop/workshop.save") is some(kept) and kept[..] == clockmaker_save
+    expect read_file_bytes("shop/workshop.save") is some(kept) and kept[..] == saves.clockmaker
     again = start_command("moved", has_terminal: true)
     press(again, "", "750 µm")
     quit(again)
@@ -268,8 +266,7 @@ test "an autosave survives a kill, and whatever fails in a later save" with scen
 }
 
 fn write_save(workshop: Shop) {
-  encoded = bytes.encode(workshop)
-  write_file("shop/workshop.save", concat([crc.crc32(0, encoded).be_bytes(), encoded]))
+  write_file("shop/workshop.save", saves.with_checksum(bytes.encode(workshop)))
 }
 
 // Opens a shop that was saved at day 11 00:00.
@@ -283,8 +280,7 @@ fn start_at_day_11() -> HostProcess {
 }
 
 fn saved_shop() -> Shop {
-  contents = read_file_bytes("shop/workshop.save") else panic("it wasn't saved")
-  bytes.try_decode<Shop>(contents[4..]) else panic("it can't be read")
+  saves.shop_in(read_file_bytes("shop/workshop.save") else panic("it wasn't saved"))
 }
 
 // Returns the shop's hour, by the date in the header.
@@ -448,7 +444,7 @@ test "asking to quit and then staying changes nothing, whatever is typed at the 
     with scenarios {
   (page, answer) = (each(Page.all), each("n", "\x1b"))
   scenarios.run(main, autostart: false, () => {
-    write_file("shop/workshop.save", clockmaker_save)
+    write_file("shop/workshop.save", saves.clockmaker)
     game = start_command("shop", has_terminal: true)
     press(game, " {page.key}", "paused")
     wait(save_interval)

@@ -7,6 +7,7 @@ import ./orders { Orders }
 import ./parts { Installed, Setup }
 import ./shop { News }
 import ./spares { Spare }
+import ./testing/saves
 import ./upgrades { Levels }
 
 with Fs, Disk, FileInfo, FileControl = FakeDisk.new()
@@ -45,7 +46,7 @@ test "a file that's cut short or has a changed byte is refused" {
 test "a file with a good checksum is refused if it doesn't hold a shop" {
   home = lock("shop")
   body = bytes.encode(Shop(1))[..40]
-  io.save("shop/workshop.save", concat([crc.crc32(0, body).be_bytes(), body]))
+  io.save("shop/workshop.save", saves.with_checksum(body))
   expect load(home) fails Problem.damaged
 }
 
@@ -56,16 +57,11 @@ test "a save is refused if a machine's part isn't the one in its ledger" {
   forged = Machine(:lathe, Setup { screw: Installed(0, 170), bearing: Installed(1, 229) })
   body = whole.replace(bytes.encode(lathe), bytes.encode(forged))
   expect body != whole and body.size == whole.size
-  io.save("shop/workshop.save", concat([crc.crc32(0, body).be_bytes(), body]))
+  io.save("shop/workshop.save", saves.with_checksum(body))
   expect load(home) fails Problem.damaged
 }
 
-// The build at commit 9c79f31 wrote these, and the figures below are the ones that it had. Between
-// them they have every kind of activity, job, spare, part and news. Players have such files, so
-// never write them again. When the format changes, add another.
-const young_save: [u8] = embed "old_saves/young.save"
-const clockmaker_save: [u8] = embed "old_saves/clockmaker.save"
-
+// The figures that these tests expect of an old save are the ones that its own build had.
 fn opened(contents: [u8]) -> Shop {
   home = lock("shop")
   io.save("shop/workshop.save", contents)
@@ -73,7 +69,7 @@ fn opened(contents: [u8]) -> Shop {
 }
 
 test "an earlier build's young shop opens as it was" {
-  workshop = opened(young_save)
+  workshop = opened(saves.young)
   [lathe, drill, grinder] = workshop.stations
   expect workshop.hour == 273 and workshop.books.money == 236
   expect workshop.books.tally(:hinge) == Tally { sold: 88, scrapped: 0 }
@@ -94,7 +90,7 @@ test "an earlier build's young shop opens as it was" {
 }
 
 test "an earlier build's shop keeps the wear that no inspection had seen" {
-  var drill = copy opened(young_save).station(:drill).machine
+  var drill = copy opened(saves.young).station(:drill).machine
   screw = Installed { serial: 8, error_when_new: 128, error: 142 }
   bearing = Installed { serial: 9, error_when_new: 128, error: 143 }
   expect drill.inspection == Inspection { hour: 237, found: Setup { screw, bearing } }
@@ -103,7 +99,7 @@ test "an earlier build's shop keeps the wear that no inspection had seen" {
 }
 
 test "an earlier build's clockmaker opens as it was" {
-  workshop = opened(clockmaker_save)
+  workshop = opened(saves.clockmaker)
   expect workshop.hour == 2615 and workshop.books.money == 31_565 and workshop.clocks() == 3
   expect workshop.levels == Levels { hands: 1, abrasive: 3, oil: 2 }
   expect Good.all.map(good => workshop.books.tally(good).sold)
@@ -125,7 +121,7 @@ test "an earlier build's clockmaker opens as it was" {
 }
 
 test "an earlier build's ledger is all there" {
-  records = opened(clockmaker_save).ledger.parts
+  records = opened(saves.clockmaker).ledger.parts
   expect records.size == 309 and records.sum(part => part.generation) == 7585
   expect records.sum(part => part.origin.error()) == 12_036
   expect records.sum(part => part.error) == 6643 and records.sum(part => part.passes) == 565
@@ -138,7 +134,7 @@ test "an earlier build's ledger is all there" {
 }
 
 test "an earlier build's shop carries on, and can be saved again" {
-  var workshop = opened(if each(true, false) { young_save } else { clockmaker_save })
+  var workshop = opened(if each(true, false) { saves.young } else { saves.clockmaker })
   (money, part_count) = (workshop.books.money, workshop.ledger.parts.size)
   for _ in 0..240 { workshop.run_hour() }
   expect workshop.books.money > money and workshop.ledger.parts.size > part_count
@@ -169,15 +165,12 @@ test "a commission is the same for being saved halfway, and again once it's deli
 }
 
 test "an earlier build's shop has no commissions" {
-  workshop = opened(if each(true, false) { young_save } else { clockmaker_save })
+  workshop = opened(if each(true, false) { saves.young } else { saves.clockmaker })
   expect workshop.commissions.open is none and workshop.commissions.delivered.is_empty()
 }
 
-// The build at commit fcac4a7, which brought in commissions, wrote this one.
-const commissions_save: [u8] = embed "old_saves/commissions.save"
-
 test "an earlier build's commissions open as they were" {
-  workshop = opened(commissions_save)
+  workshop = opened(saves.with_commissions)
   expect workshop.hour == 3968 and workshop.books.money == 28_235 and workshop.clocks() == 5
   expect workshop.commissions.delivered is [clock]
     and (clock.design, clock.hour) == (:mantel, 3340)
@@ -198,7 +191,7 @@ test "an earlier build's commissions open as they were" {
 }
 
 test "in an earlier build's commission, a machine that reaches its twelve cuts the replacements" {
-  var workshop = opened(commissions_save)
+  var workshop = opened(saves.with_commissions)
   while workshop.hour < 4098 { workshop.run_hour() }
   expect workshop.commissions.open?.pieces.map(serials => serials.size) == [12, 10, 11]
   expect workshop.station(:lathe).machine.reading() == 13

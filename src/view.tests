@@ -6,6 +6,7 @@ import ./machine { Place }
 import ./orders { Dial, Orders }
 import ./parts { Slot, Tool }
 import ./shop { Event, Shop }
+import ./testing/saves
 import ./upgrades { Levels }
 
 // Runs the view with no terminal.
@@ -215,14 +216,9 @@ fn Player.mash(edit self, choices: [u8], size: (Size, Size)) {
   }
 }
 
-// These shops are described in saving.tests. They give the screens figures that never change.
-const young_save: [u8] = embed "old_saves/young.save"
-const clockmaker_save: [u8] = embed "old_saves/clockmaker.save"
-const commissions_save: [u8] = embed "old_saves/commissions.save"
-
 fn Player.opening(save: [u8]) -> Player {
   var player = Player()
-  player.state.shop = bytes.try_decode<Shop>(save[4..]) else panic("it can't be read")
+  player.state.shop = saves.shop_in(save)
   player
 }
 
@@ -230,7 +226,7 @@ fn Player.opening(save: [u8]) -> Player {
 fn squeezed(screen: Str) -> Text { screen.words().list().join(" ") }
 
 test "the floor shows what the last inspection found, and not the wear since" {
-  var player = Player.opening(young_save)
+  var player = Player.opening(saves.young)
   screen = squeezed(player.press(""))
 
   // The drill's real error is 314.
@@ -240,7 +236,7 @@ test "the floor shows what the last inspection found, and not the wear since" {
 }
 
 test "the floor shows each machine's own work and orders, and the newest news first" {
-  var player = Player.opening(young_save)
+  var player = Player.opening(saves.young)
   screen = squeezed(player.press(""))
   for text in [
     "│ fitting bearing ██████ ││ inspection ██░░░░ ││ no job it can take │",
@@ -256,7 +252,7 @@ test "the floor shows each machine's own work and orders, and the newest news fi
 }
 
 test "the floor shows how far along each replacement is" {
-  var player = Player.opening(clockmaker_save)
+  var player = Player.opening(saves.clockmaker)
   screen = squeezed(player.press(""))
   expect screen.contains("│ grinder screw ████░░ ││ clock wheel")
   expect screen.contains("│ └ bench 0/6: 13 µm ││ ││ └ being cut │ │ bearing")
@@ -272,7 +268,7 @@ test "the floor says when no machine can meet a Cut within" {
 }
 
 test "the goods page shows the terms, the tallies and which machines may take each job" {
-  var young = Player.opening(young_save), old_hand = Player.opening(clockmaker_save)
+  var young = Player.opening(saves.young), old_hand = Player.opening(saves.clockmaker)
   screen = squeezed(young.press("2"))
   expect screen.contains("│ Good Tolerance Hours Price Sold Scrap Lathe Drill Grinder │")
   expect screen.contains("│ rough hinge 500 µm 4 $2 88 0 ? able stopped │")
@@ -281,7 +277,7 @@ test "the goods page shows the terms, the tallies and which machines may take ea
 }
 
 test "the supplies page sells what it shows, at the price that it shows" {
-  var player = Player.opening(clockmaker_save)
+  var player = Player.opening(saves.clockmaker)
   screen = squeezed(player.press("3"))
   for text in [
     "Now an apprentice 2 parts finished at a time │",
@@ -298,7 +294,7 @@ test "the supplies page sells what it shows, at the price that it shows" {
 }
 
 test "the ledger shows a part's parents as worn as they were when they made it" {
-  var player = Player.opening(clockmaker_save)
+  var player = Player.opening(saves.clockmaker)
   _ = player.press("4")
   screen = squeezed(player.press("{up}{up}"))
   for text in [
@@ -319,7 +315,7 @@ test "the ledger shows a part's parents as worn as they were when they made it" 
 
 test "the ledger calls a clock part scrapped only if it's over 24 µm" {
   (error, fate) = each((24, "fit for a clock"), (25, "scrapped"))
-  var player = Player.opening(clockmaker_save)
+  var player = Player.opening(saves.clockmaker)
   _ = player.press("4")
   player.state.serial = player.state.shop.ledger.parts.find_where(
     part => part.kind is :clock_part(_) and part.error == error
@@ -328,7 +324,7 @@ test "the ledger calls a clock part scrapped only if it's over 24 µm" {
 }
 
 test "the foreman names the machine that's making scrap, and moves on once that's seen to" {
-  var player = Player.opening(young_save)
+  var player = Player.opening(saves.young)
   _ = player.press("")
   expect player.press("+a").contains("Foreman: The lathe is making scrap.")
   expect player.press("{down}--").contains("Foreman: We can afford a better oil.")
@@ -527,7 +523,7 @@ test "the longest line of scrap fits beside the longest date" {
 
 test "news that just fits is whole, and news that doesn't ends in an ellipsis" {
   (columns, ending) = each((68, "generation 58."), (67, "generation 5…"), (66, "generation …"))
-  var player = Player.opening(commissions_save)
+  var player = Player.opening(saves.with_commissions)
   player.session.resize((columns, 24))
   expect player.press("")
     .lines()
@@ -535,7 +531,7 @@ test "news that just fits is whole, and news that doesn't ends in an ellipsis" {
 }
 
 test "at every width, each line of news is whole or has an ellipsis in the last column" {
-  var player = Player.opening(each(young_save, clockmaker_save, commissions_save))
+  var player = Player.opening(each(saves.young, saves.clockmaker, saves.with_commissions))
   player.session.resize((200, 120))
   whole = player.press("")
   expect whole.count("\n day ") > 5
