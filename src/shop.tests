@@ -253,12 +253,6 @@ fn measured_wear(oil: Level, error: Microns) -> Wear {
   wear
 }
 
-fn error_of_its_work(take cutter: Machine) -> Microns {
-  loop {
-    if cutter.work(0) is :made(_, setup) { return setup.error() }
-  }
-}
-
 test "the oils let through 80, 60 and 40 percent of the wear, and don't soften knocks" {
   (oil, percent): (Level, Int) = each((1, 80), (2, 60), (3, 40))
   tallow = measured_wear(0, 600)
@@ -513,52 +507,6 @@ test "a dial is turned for one machine alone, and copied without the others" {
   expect shop.stations.all(station => station.orders == turned)
 }
 
-// A shop that has only aged in its figures, for the tests of the screen.
-pub fn with_figures(hour: Size, figures: Books) -> Shop { Shop { ..Shop(1), hour, books: figures } }
-
-// Gives an idle machine unworn parts with this error between them, and inspects it.
-pub fn set_reading(edit shop: Shop, tool: Tool, error: Microns) {
-  (half, rest) = (error / 2, error - error / 2)
-  screw = Installed(shop.ledger.record(:machine_part(:screw), :came_with_shop(half)), half)
-  bearing = Installed(shop.ledger.record(:machine_part(:bearing), :came_with_shop(rest)), rest)
-  var renewed = Machine(tool, Setup { screw, bearing })
-  renewed.inspect()
-  while renewed.activity is not :idle { _ = renewed.work(shop.hour) }
-  shop.stations[Int(tool)].machine = renewed
-}
-
-// Has a free machine begin to fit a screw with this error.
-pub fn fit_new_screw(edit shop: Shop, tool: Tool, error: Microns) {
-  serial = shop.ledger.record(:machine_part(:screw), :came_with_shop(error))
-  shop.stations[Int(tool)].machine.fit(:screw, Installed(serial, error))
-}
-
-// A shop with every supply, whose machines are free and have just read this error.
-pub fn with_readings(error: Microns, wear_limit: Size = 3) -> Shop {
-  var shop = Shop(1)
-  shop.levels = Levels { hands: 3, abrasive: 3, oil: 3 }
-  steward.set_all(edit shop, :passes, 5)
-  steward.set_all(edit shop, :wear_limit, wear_limit)
-  for tool in Tool.all { set_reading(edit shop, tool, error) }
-  shop
-}
-
-// Adds an item of news for each hour that passes, in which nothing else happens.
-pub fn add_news(edit shop: Shop, events: [Event]) {
-  for event in events {
-    shop.hour += 1
-    shop.report(event)
-  }
-}
-
-// The shop that the cases for commissions start from, on day 131 00:00.
-pub fn on_day_131(seed: Int = 1) -> Shop {
-  var shop = Shop(seed)
-  steward.set_good_orders(edit shop)
-  steward.run_days(edit shop, 130)
-  shop
-}
-
 fn Shop.sold(self) -> List<Size> {
   [Good.arbor, :wheel, :pinion][..].map(good => @books.tally(good).sold)
 }
@@ -568,16 +516,8 @@ test "good orders make three clocks by day 131" {
   expect shop.books.money == 29_355 and shop.clocks() == 3 and shop.sold() == [52, 47, 50]
 }
 
-// A shop that has sold 20 of each clock part, and so has one clock, and has this much money.
-pub fn with_a_clock(money: Size, reading: Microns = 8, wear_limit: Size = 3) -> Shop {
-  Shop {
-    ..with_readings(reading, wear_limit),
-    books: books.with_figures(money, Tally { sold: 20 }),
-  }
-}
-
 test "a commission needs a first clock" {
-  shop = with_figures(0, books.with_figures(1_000_000, Tally { sold: 11 }))
+  shop = with_figures(1, 1_000_000, Tally { sold: 11 })
   expect shop.refusal(each(Design.all)) == :no_first_clock
 }
 
@@ -611,21 +551,6 @@ test "giving up is a lapse, and the outlay isn't returned" {
 
 fn Shop.counts(self) -> List<Int> {
   @commissions.open?.pieces.map(serials => serials.size) else []
-}
-
-// Ends a machine's job at once with this real error, which is no less than its reading.
-pub fn end_job(edit shop: Shop, tool: Tool, error: Microns) {
-  unseen = error - error_of_its_work(shop.station(tool).machine)
-  if unseen > 0 { shop.stations[Int(tool)].machine.wear_by(:screw, unseen) }
-  while shop.station(tool).machine.activity is not :idle { shop.work(tool) }
-}
-
-// Has a free machine make this many pieces, with no time passing and no wear.
-pub fn make_pieces(edit shop: Shop, tool: Tool, count: Size) {
-  for _ in 0..count {
-    shop.assign(tool)
-    end_job(edit shop, tool, 1)
-  }
 }
 
 test "a piece for a commission is set aside at its tolerance, and is scrap a micron past it" {
@@ -709,28 +634,6 @@ test "a mantel clock that's taken on day 131 is delivered on day 140" {
     and clock.pieces[2].last() == 355
 }
 
-// A shop with one clock, an hour before its commission's deadline. That lacks only the pinion
-// that's about to end with this error. The shop has no money, and its goods are stopped.
-pub fn at_the_last_pinion(design: Design, error: Microns, hours_late: Size = 0) -> Shop {
-  var shop = with_a_clock(design.outlay)
-  stop_goods(edit shop)
-  shop.take_commission(design)
-  for tool in Tool.all {
-    make_pieces(edit shop, tool, if tool is :grinder { 11 } else { 12 })
-  }
-
-  shop.books.pay(shop.books.money)
-  shop.assign(:grinder)
-  for _ in 0..13 - hours_late { shop.work(:grinder) }
-  shop.stations[2].machine.wear_by(:screw, error - 8)
-  shop.hour = 24 * design.days - 1
-  shop
-}
-
-pub fn stop_goods(edit shop: Shop) {
-  for edit station in shop.stations { station.orders.stopped_goods = Set.of(Good.all) }
-}
-
 test "a last piece that's at the tolerance in the deadline's hour earns the fee, once" {
   (design, fee) = each(
     (Design.mantel, 6000),
@@ -762,46 +665,7 @@ test "a last piece that's an hour late earns no fee, and goes to an ordinary clo
   expect Tool.all.all(tool => shop.ordinary_pieces(tool) == 32)
 }
 
-// A shop with a regulator open, whose free machines have this many pieces and these readings.
-pub fn with_regulator(counts: [Size; 3], readings: [Microns; 3]) -> Shop {
-  var shop = with_a_clock(20_000)
-  shop.take_commission(:regulator)
-  for at, tool in Tool.all {
-    make_pieces(edit shop, tool, counts[at])
-    set_reading(edit shop, tool, readings[at])
-  }
-
-  shop
-}
-
-// Has a free machine start its next job and do all but this much, with no time passing and no wear.
-fn Shop.start_next_job(edit self, tool: Tool, hours_left: Size) {
-  @assign(tool)
-  for _ in hours_left..@activity(tool).hours() { @work(tool) }
-}
-
 fn Shop.activity(self, tool: Tool) -> machine.Activity { @station(tool).machine.activity }
-
-const grinder_screw = Place { tool: :grinder, slot: :screw }
-
-// The grinder has 7 pinions for a regulator, and its inspection has just ordered a screw. The drill
-// has 9 wheels and reads 8 µm. The hours are what's left of the lathe's job and the drill's.
-pub fn with_screw_waiting(
-  arbors: Size = 12,
-  lathe_reading: Microns = 10,
-  cut_within: Microns = 500,
-  hours_left: (Size, Size) = (6, 2),
-) -> Shop {
-  var shop = with_regulator([arbors, 9, 7], [lathe_reading, 8, 8])
-  shop.start_next_job(:lathe, hours_left.0)
-  shop.start_next_job(:drill, hours_left.1)
-  shop.stations[2].orders.tolerance = cut_within
-  shop.stations[2].machine.wear_by(:screw, 3)
-  shop.request_inspection(:grinder)
-  shop.start_next_job(:grinder, 0)
-  expect shop.spares.wanted() == [grinder_screw]
-  shop
-}
 
 test "a replacement waits for a busy machine that has its twelve, though a free one reads better" {
   var shop = with_screw_waiting()

@@ -346,7 +346,7 @@ test "the foreman asks for a useless machine to be rebuilt, until it's ordered" 
 
 fn Player.with_figures(day: Size, money: Size, tally: Tally = Tally {}) -> Player {
   var player = Player()
-  player.state.shop = shop.with_figures(24 * (day - 1), books.with_figures(money, tally))
+  player.state.shop = shop.with_figures(day, money, tally)
   player
 }
 
