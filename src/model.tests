@@ -1,6 +1,7 @@
-// A plain second version of the shop, written from NOTES.md and README.md, which shop.tests plays
-// beside the real one. It borrows the game's data types, but none of its functions or figures, so
-// that one slip can't change both. It has to roll its dice in the same order.
+// A plain second version of the shop, written from NOTES.md and README.md, which
+// shop_and_model.tests plays beside the real one. It borrows the game's data types, but none of its
+// functions or figures, so that one slip can't change both. It has to roll its dice in the same
+// order.
 import random
 import ./books { Tally }
 import ./commissions { Commission, Delivery, Design }

@@ -8,10 +8,11 @@ pub fn with_figures(day: Size, money: Size, tally: Tally = Tally {}) -> Shop {
   Shop { ..Shop(1), hour: 24 * (day - 1), books: books.with_figures(money, tally) }
 }
 
+pub fn with_supplies(seed: Int, levels: Levels) -> Shop { Shop { ..Shop(seed), levels } }
+
 // A shop with every supply, whose machines are free and have just read this error.
 pub fn with_readings(error: Microns, wear_limit: Size = 3) -> Shop {
-  var shop = Shop(1)
-  shop.levels = Levels { hands: 3, abrasive: 3, oil: 3 }
+  var shop = with_supplies(1, Levels { hands: 3, abrasive: 3, oil: 3 })
   steward.set_all(edit shop, :passes, 5)
   steward.set_all(edit shop, :wear_limit, wear_limit)
   for tool in Tool.all { set_reading(edit shop, tool, error) }

@@ -1,6 +1,6 @@
 import ./books { Tally }
-import ./model { Model }
 import ./testing/steward
+import ./testing/twins { Move, Twins }
 
 fn Shop.run_for(edit self, hours: Size) {
   for _ in 0..hours { @run_hour() }
@@ -78,13 +78,6 @@ test "a penniless shop that's as loose as can be is brought back by hand" {
   expect shop.stations.all(station => station.readings.last() is some(error) and error < 300)
   expect shop.books.money > 0
 }
-
-type Move =
-  | wait(u8)
-  | turn(Tool, Dial, Direction)
-  | toggle(Tool, Good)
-  | inspect(Tool)
-  | rebuild(Tool)
 
 // Keeps its own list of what's installed, from the news alone, to check the ledger against.
 fn run_audited_hour(edit shop: Shop, edit installed: [[Serial; 2]; 3]) {
@@ -266,181 +259,6 @@ test "the oils let through 80, 60 and 40 percent of the wear, and don't soften k
 
 test "a looser machine wears faster" {
   expect measured_wear(0, 600).microns > 2 * measured_wear(0, 60).microns
-}
-
-// The real shop and the model, given the same orders.
-type Twins { shop: Shop, model: Model, spent: Int = 0 }
-
-fn Twins.new(seed: Int) -> Twins { Twins { shop: Shop(seed), model: Model(seed) } }
-
-fn Twins.play(edit self, move: Move) {
-  match move {
-    :wait(hours) => for _ in 0..hours { @run_hour() }
-    :turn(tool, dial, direction) => @shop.turn(tool, dial, direction)
-    :toggle(tool, good) => @shop.toggle_good(tool, good)
-    :inspect(tool) => {
-      @shop.request_inspection(tool)
-      @model.machines[Int(tool)].is_inspection_requested = true
-    }
-    :rebuild(tool) => {
-      @shop.request_rebuild(tool)
-      for slot in Slot.all { @model.order(Place { tool, slot }) }
-    }
-  }
-
-  expect @shop.ledger.parts == @model.records
-  expect @shop.commissions.delivered == @model.delivered
-  expect Good.all.map(good => @shop.books.tally(good)) == @model.tallies
-  for tool in Tool.all {
-    expect @shop.station(tool).readings == @model.machines[Int(tool)].readings.last_items(200)
-  }
-}
-
-fn Twins.run_hour(edit self) {
-  @model.run_hour(@shop.stations.map(station => copy station.orders), @shop.levels)
-  @shop.run_hour()
-  expect @shop.books.money == @model.income - @spent
-  expect @shop.news.filter(item => item.hour == @shop.hour and item.event is not :bought(_, _))
-    == @model.news
-  expect @shop.spares.wanted() == @model.wanted
-  expect @shop.clocks() == @model.clocks
-  expect @shop.commissions.open?.commission == @model.commission
-  for tool in Tool.all {
-    expect @shop.station(tool).machine.activity == @model.machines[Int(tool)].activity
-    expect @shop.station(tool).machine.inspection == @model.machines[Int(tool)].inspection
-  }
-}
-
-fn Twins.buy_what_it_can(edit self) { @spent += steward.buy_what_it_can(edit @shop) }
-
-test "whatever the player does, the shop agrees with the model" (
-  seed: Int,
-  levels: Levels,
-  moves: List<Move>,
-) {
-  var twins = Twins(seed)
-  twins.shop.levels = levels
-  for move in moves { twins.play(move) }
-}
-
-// Generated games are short, so they never get as far as these.
-test "it agrees all the way to clocks, with a player who meddles" {
-  seed = each(0..4)
-  var twins = Twins(seed), whims = random.new(seed)
-  steward.set_good_orders(edit twins.shop, passes: 6)
-  for _ in 0..200 {
-    twins.play(:wait(24))
-    twins.buy_what_it_can()
-    tool = Tool.all[whims.below(3)]
-    match whims.below(8) {
-      0 => twins.play(:rebuild(tool))
-      1 => twins.play(:inspect(tool))
-      2 => steward.set(edit twins.shop, tool, :passes, whims.between(5, 8))
-      else => {}
-    }
-  }
-
-  expect twins.shop.clocks() > 1 and twins.shop.station(:lathe).readings.size > 150
-}
-
-test "it agrees all the way to ruin" {
-  var twins = Twins(each(0..4))
-  steward.set_all(edit twins.shop, :inspection_interval, 6)
-  steward.set_all(edit twins.shop, :tolerance, parts.max_error)
-  steward.set_all(edit twins.shop, :wear_limit, 1)
-  steward.set_all(edit twins.shop, :passes, 0)
-  for day in 0..100 {
-    twins.play(:rebuild(Tool.all[day % 3]))
-    twins.play(:wait(24))
-  }
-
-  expect twins.shop.stations.all(station => station.readings.last() == 2000)
-  expect twins.model.machines.all(model => model.readings.size > 200)
-}
-
-// Takes the commission if the model says that it may be taken.
-fn Twins.try_to_take(edit self, design: Design) {
-  outlay = model.bargain(design).outlay
-  may_take = @model.clocks > 0 and @model.commission is none and @model.income - @spent >= outlay
-  expect (@shop.refusal(design) is none) == may_take
-  if not may_take { return }
-  @shop.take_commission(design)
-  @model.take_commission(design)
-  @spent += outlay
-}
-
-fn Twins.give_up(edit self) {
-  if @model.commission is none { return }
-  @model.news.clear()
-  @model.lapse()
-  @shop.give_up()
-  expect @shop.news.last_items(@model.news.size) == @model.news
-}
-
-// Goes by the ledger, and not by the books or the model.
-fn expect_each_good_part_in_one_clock(shop: Shop) {
-  clocks = shop.commissions.delivered.map(clock => (clock.design, copy clock.pieces))
-    + if shop.commissions.open is some(open) {
-      [(open.commission.design, copy open.pieces)]
-    } else {
-      []
-    }
-
-  for tool, good in [Good.arbor, :wheel, :pinion] {
-    var unclaimed = Set<Serial>()
-    for serial, part in shop.ledger.parts {
-      if part.kind == :clock_part(good) and part.error <= 24 { unclaimed.add(serial) }
-      if part.kind is :commissioned_part(made, design)
-          and made == good
-          and part.error <= model.bargain(design).tolerance {
-        unclaimed.add(serial)
-      }
-    }
-
-    for (design, pieces) in clocks {
-      for serial in pieces[tool] {
-        expect unclaimed.has(serial)
-          and shop.ledger.parts[serial].kind == :commissioned_part(good, design)
-        unclaimed.swap_remove(serial)
-      }
-    }
-
-    expect unclaimed.size == shop.ordinary_pieces(Tool.all[tool])
-  }
-}
-
-test "it agrees through two years of commissions, with a player who meddles" {
-  seed = each(0..6)
-  var twins = Twins(seed), whims = random.new(seed)
-  steward.set_good_orders(edit twins.shop, passes: 6)
-  while twins.shop.hour < 24 * 730 {
-    twins.play(:wait(u8(whims.below(48))))
-    twins.buy_what_it_can()
-    tool = Tool.all[whims.below(3)]
-    match whims.below(30) {
-      0 => twins.give_up()
-      1 | 2 => twins.play(:rebuild(tool))
-      3 => twins.play(:inspect(tool))
-      4 if twins.model.clocks > 0 => twins.play(:toggle(tool, goods.clock_part(tool)))
-      5 if twins.model.clocks > 0 =>
-        steward.set_all(edit twins.shop, :wear_limit, whims.between(1, 3))
-      else => {}
-    }
-
-    // This often follows a lapse in the same hour, while its jobs are still under way.
-    twins.try_to_take(Design.all[whims.below(4)])
-    expect_each_good_part_in_one_clock(twins.shop)
-  }
-
-  for serial, part in twins.shop.ledger.parts {
-    :cut(maker) = part.origin else continue
-    clock =
-      twins.model.delivered.first_where(each => each.pieces.any(serials => serials.has(serial)))
-    expect twins.shop.commissions.delivery_with(maker.tool, serial)?.hour == clock?.hour
-  }
-
-  delivered = twins.model.delivered.size
-  expect delivered >= 5 and twins.model.commissions_taken >= delivered + 5
 }
 
 fn Shop.turn_all_the_way(edit self, dial: Dial, direction: Direction) {
