@@ -1,7 +1,9 @@
-// Ready-made shops, and then ways to rig one. Any test that imports shop.stet can use these, as in
-// `shop.with_a_clock(2000)`. They're here because they need the shop's private parts.
+// Helpers for any test that imports shop.stet, as in `shop.with_a_clock(2000)`. They aren't in
+// testing/ because they need the shop's private fields and methods.
 import ./books { Tally }
 import ./testing/steward
+
+// Ready-made shops
 
 // A new shop, but for its date, its money and the tally that it has for every good.
 pub fn with_figures(day: Size, money: Size, tally: Tally = Tally {}) -> Shop {
@@ -49,7 +51,7 @@ pub fn at_the_last_pinion(design: Design, error: Microns, hours_late: Size = 0) 
   shop.books.pay(shop.books.money)
   shop.assign(:grinder)
   for _ in 0..13 - hours_late { shop.work(:grinder) }
-  shop.stations[2].machine.wear_by(:screw, error - 8)
+  wear_part(edit shop, :grinder, :screw, error - 8)
   shop.hour = 24 * design.days - 1
   shop
 }
@@ -80,11 +82,27 @@ pub fn with_screw_waiting(
   shop.start_next_job(:lathe, hours_left.0)
   shop.start_next_job(:drill, hours_left.1)
   shop.stations[2].orders.tolerance = cut_within
-  shop.stations[2].machine.wear_by(:screw, 3)
+  wear_part(edit shop, :grinder, :screw, 3)
   shop.request_inspection(:grinder)
   shop.start_next_job(:grinder, 0)
   expect shop.spares.wanted() == [grinder_screw]
   shop
+}
+
+// Running and rigging a shop
+
+pub fn run_for(edit shop: Shop, hours: Size) {
+  for _ in 0..hours { shop.run_hour() }
+}
+
+// Moves the date on with no work done. Inspections become monthly, so that none falls due.
+pub fn skip_to(edit shop: Shop, hour: Size) {
+  shop.hour = hour
+  for edit station in shop.stations { station.orders.inspection_interval = 24 * 30 }
+}
+
+pub fn wear_part(edit shop: Shop, tool: Tool, slot: Slot, amount: Microns) {
+  shop.stations[Int(tool)].machine.wear_by(slot, amount)
 }
 
 // Gives an idle machine unworn parts with this error between them, and inspects it.
@@ -125,7 +143,7 @@ pub fn error_of_its_work(take cutter: Machine) -> Microns {
 // Ends a machine's job at once with this real error, which is no less than its reading.
 pub fn end_job(edit shop: Shop, tool: Tool, error: Microns) {
   unseen = error - error_of_its_work(shop.station(tool).machine)
-  if unseen > 0 { shop.stations[Int(tool)].machine.wear_by(:screw, unseen) }
+  if unseen > 0 { wear_part(edit shop, tool, :screw, unseen) }
   while shop.station(tool).machine.activity is not :idle { shop.work(tool) }
 }
 
