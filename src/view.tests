@@ -6,37 +6,9 @@ import ./machine { Place }
 import ./orders { Dial, Orders }
 import ./parts { Slot, Tool }
 import ./shop { Event, Shop }
+import ./testing/player { Player, down, end, left, right, squeezed, up }
 import ./testing/saves
 import ./upgrades { Levels }
-
-// Runs the view with no terminal.
-type Player { state: App, session: ui.Session }
-
-fn Player.new() -> Player {
-  var player = Player { state: App { shop: Shop(1) }, session: ui.Session.new((80, 24)) }
-  _ = player.press("")
-  player
-}
-
-// Returns the text on the screen after these keys are typed.
-fn Player.press(edit self, keys: Str) -> Text {
-  @session.send_keys(keys)
-  @session.render((edit provider) => with ui.View = edit provider { show(edit @state) }).text()
-}
-
-fn Player.watch(edit self, time: Duration) -> Text {
-  for _ in 0..time.ms() / 25 {
-    @session.advance(25ms)
-    _ = @press("")
-  }
-
-  @press("")
-}
-
-const up = "\x1b[A"
-const down = "\x1b[B"
-const left = "\x1b[D"
-const right = "\x1b[C"
 
 test "the shop works while the player watches" {
   var player = Player()
@@ -216,17 +188,8 @@ fn Player.mash(edit self, choices: [u8], size: (Size, Size)) {
   }
 }
 
-fn Player.opening(save: [u8]) -> Player {
-  var player = Player()
-  player.state.shop = saves.shop_in(save)
-  player
-}
-
-// Leaves out the padding, so that a test doesn't depend on the widths of columns.
-fn squeezed(screen: Str) -> Text { screen.words().list().join(" ") }
-
 test "the floor shows what the last inspection found, and not the wear since" {
-  var player = Player.opening(saves.young)
+  var player = Player(saves.shop_in(saves.young))
   screen = squeezed(player.press(""))
 
   // The drill's real error is 314.
@@ -236,7 +199,7 @@ test "the floor shows what the last inspection found, and not the wear since" {
 }
 
 test "the floor shows each machine's own work and orders, and the newest news first" {
-  var player = Player.opening(saves.young)
+  var player = Player(saves.shop_in(saves.young))
   screen = squeezed(player.press(""))
   for text in [
     "│ fitting bearing ██████ ││ inspection ██░░░░ ││ no job it can take │",
@@ -252,7 +215,7 @@ test "the floor shows each machine's own work and orders, and the newest news fi
 }
 
 test "the floor shows how far along each replacement is" {
-  var player = Player.opening(saves.clockmaker)
+  var player = Player(saves.shop_in(saves.clockmaker))
   screen = squeezed(player.press(""))
   expect screen.contains("│ grinder screw ████░░ ││ clock wheel")
   expect screen.contains("│ └ bench 0/6: 13 µm ││ ││ └ being cut │ │ bearing")
@@ -268,7 +231,7 @@ test "the floor says when no machine can meet a Cut within" {
 }
 
 test "the goods page shows the terms, the tallies and which machines may take each job" {
-  var young = Player.opening(saves.young), old_hand = Player.opening(saves.clockmaker)
+  var young = Player(saves.shop_in(saves.young)), old_hand = Player(saves.shop_in(saves.clockmaker))
   screen = squeezed(young.press("2"))
   expect screen.contains("│ Good Tolerance Hours Price Sold Scrap Lathe Drill Grinder │")
   expect screen.contains("│ rough hinge 500 µm 4 $2 88 0 ? able stopped │")
@@ -277,7 +240,7 @@ test "the goods page shows the terms, the tallies and which machines may take ea
 }
 
 test "the supplies page sells what it shows, at the price that it shows" {
-  var player = Player.opening(saves.clockmaker)
+  var player = Player(saves.shop_in(saves.clockmaker))
   screen = squeezed(player.press("3"))
   for text in [
     "Now an apprentice 2 parts finished at a time │",
@@ -294,7 +257,7 @@ test "the supplies page sells what it shows, at the price that it shows" {
 }
 
 test "the ledger shows a part's parents as worn as they were when they made it" {
-  var player = Player.opening(saves.clockmaker)
+  var player = Player(saves.shop_in(saves.clockmaker))
   _ = player.press("4")
   screen = squeezed(player.press("{up}{up}"))
   for text in [
@@ -315,7 +278,7 @@ test "the ledger shows a part's parents as worn as they were when they made it" 
 
 test "the ledger calls a clock part scrapped only if it's over 24 µm" {
   (error, fate) = each((24, "fit for a clock"), (25, "scrapped"))
-  var player = Player.opening(saves.clockmaker)
+  var player = Player(saves.shop_in(saves.clockmaker))
   _ = player.press("4")
   player.state.serial = player.state.shop.ledger.parts.find_where(
     part => part.kind is :clock_part(_) and part.error == error
@@ -324,7 +287,7 @@ test "the ledger calls a clock part scrapped only if it's over 24 µm" {
 }
 
 test "the foreman names the machine that's making scrap, and moves on once that's seen to" {
-  var player = Player.opening(saves.young)
+  var player = Player(saves.shop_in(saves.young))
   _ = player.press("")
   expect player.press("+a").contains("Foreman: The lathe is making scrap.")
   expect player.press("{down}--").contains("Foreman: We can afford a better oil.")
@@ -342,12 +305,6 @@ test "the foreman asks for a useless machine to be rebuilt, until it's ordered" 
   _ = player.watch(12s)
   expect player.press("+++++a").contains("Foreman: The lathe can't even make hinges.")
   expect not player.press("r").contains("Foreman")
-}
-
-fn Player.with_figures(day: Size, money: Size, tally: Tally = Tally {}) -> Player {
-  var player = Player()
-  player.state.shop = shop.with_figures(day, money, tally)
-  player
 }
 
 // Returns the header's words after these keys are typed.
@@ -371,7 +328,7 @@ test "the header shows money in millions if it has no room for it beside the wor
     (120, 48_151, 33_889_563, "$33,889,563", full_tabs),
     (80, 9_999_999, 9_999_999_999, "$9999.9M", shortest_tabs),
   )
-  var player = Player.with_figures(day, money)
+  var player = Player(shop.with_figures(day, money))
   player.session.resize((columns, 24))
   expect player.top_line("") == "{tabs} {shown} day {day} 00:00 1×"
   expect player.top_line(" ") == "{tabs} {shown} day {day} 00:00 paused"
@@ -380,14 +337,14 @@ test "the header shows money in millions if it has no room for it beside the wor
 
 test "a narrow screen doesn't put money in millions if that would be no shorter" {
   (money, shown) = each((999, "$999"), (999_999, "$0.9M"))
-  var player = Player.with_figures(1, money)
+  var player = Player(shop.with_figures(1, money))
   player.session.resize((64, 24))
   expect player.top_line("").starts_with("{shortest_tabs} {shown} day 1")
 }
 
 test "the goods page shortens its tallies from a million up" {
   (count, shown) = each((999_999, "999999"), (1_000_000, "1.0M"), (1_080_146, "1.0M"))
-  var player = Player.with_figures(1, 0, Tally { sold: count, scrapped: count })
+  var player = Player(shop.with_figures(1, 0, Tally { sold: count, scrapped: count }))
   expect squeezed(player.press("2")).contains("│ clock arbor 24 µm 14 $180 {shown} {shown} ?")
 }
 
@@ -405,7 +362,7 @@ fn is_in_millions(shown: Str, number: Size) -> Bool {
 
 test "the whole header shows, with the money in full wherever that fits" {
   (day, money, columns) = (each(figures_up_to(7)), each(figures_up_to(10)), each(80..=86))
-  var player = Player.with_figures(day, money)
+  var player = Player(shop.with_figures(day, money))
   player.session.resize((columns, 24))
   running = player.top_line("ff")
   shown = running.cut('$').1?.cut(' ').0 else panic("there's no money")
@@ -426,7 +383,7 @@ test "the whole header shows, with the money in full wherever that fits" {
 // By day 9999999, three machines that only made hinges would have made 180 million.
 test "every figure on the goods page stands apart, and is right" {
   tally = Tally { sold: each(figures_up_to(9)), scrapped: each(figures_up_to(9)) }
-  var player = Player.with_figures(1, 0, tally)
+  var player = Player(shop.with_figures(1, 0, tally))
   screen = squeezed(player.press("2"))
   for good in Good.all {
     terms = "{good.title} {good.tolerance} µm {good.hours} ${good.price} "
@@ -481,9 +438,6 @@ test "the keys that the help says to begin with do what it says, in the order th
   expect player.state.shop.bench().passes == [5, 5, 5] and player.state.dialog is none
 }
 
-// Returns the Floor's two lines of news.
-fn Player.news(edit self) -> List<Text> { @press("1").lines()[21..23].map(line => squeezed(line)) }
-
 const fitted_part = Event.fitted(Place { tool: :drill, slot: :screw }, 2)
 const scrapped_axle = Event.scrapped(:lathe, :axle, 263)
 const scrapped_hinge = Event.scrapped(:grinder, :hinge, 501)
@@ -515,7 +469,7 @@ test "other news ends a run of scrap, and is never counted itself" {
 }
 
 test "the longest line of scrap fits beside the longest date" {
-  var player = Player.with_figures(9_999_000, 0)
+  var player = Player(shop.with_figures(9_999_000, 0))
   shop.add_news(edit player.state.shop, List.filled(200, scrapped_hinge))
   expect player.news()
     == ["day 9999008 08:00 Scrap ×200, last: grinder's rough hinge at 501 µm, over 500.", ""]
@@ -523,7 +477,7 @@ test "the longest line of scrap fits beside the longest date" {
 
 test "news that just fits is whole, and news that doesn't ends in an ellipsis" {
   (columns, ending) = each((68, "generation 58."), (67, "generation 5…"), (66, "generation …"))
-  var player = Player.opening(saves.with_commissions)
+  var player = Player(saves.shop_in(saves.with_commissions))
   player.session.resize((columns, 24))
   expect player.press("")
     .lines()
@@ -531,7 +485,7 @@ test "news that just fits is whole, and news that doesn't ends in an ellipsis" {
 }
 
 test "at every width, each line of news is whole or has an ellipsis in the last column" {
-  var player = Player.opening(each(saves.young, saves.clockmaker, saves.with_commissions))
+  var player = Player(saves.shop_in(each(saves.young, saves.clockmaker, saves.with_commissions)))
   player.session.resize((200, 120))
   whole = player.press("")
   expect whole.count("\n day ") > 5
@@ -552,13 +506,6 @@ test "at every width, each line of news is whole or has an ellipsis in the last 
   }
 }
 
-fn Player.in_shop(take workshop: Shop) -> Player {
-  var player = Player()
-  player.state.shop = workshop
-  _ = player.press("")
-  player
-}
-
 test "the clocks page shows the terms, and refuses a shop that has no clock" {
   var player = Player()
   screen = squeezed(player.press("5\r"))
@@ -576,7 +523,7 @@ test "the clocks page shows the terms, and refuses a shop that has no clock" {
 }
 
 test "enter and y take the selected commission, or the page says why not and nothing changes" {
-  var player = Player.in_shop(shop.on_day_131())
+  var player = Player(shop.on_day_131())
   before = bytes.encode(player.state.shop)
   expect player.press("5{down}{down}{down}\r").contains("isn't enough money")
   expect bytes.encode(player.state.shop) == before
@@ -595,7 +542,7 @@ test "enter asks about the selected commission, and y pays its outlay once" {
     (Design.regulator, 20_000, "22d 0h left"),
     (Design.chronometer, 75_000, "40d 0h left"),
   )
-  var player = Player.in_shop(shop.with_a_clock(200_000))
+  var player = Player(shop.with_a_clock(200_000))
   screen = player.press("5{down.repeat(Int(design))}y\r")
   for text in [
     "Take the {design.title}?",
@@ -613,7 +560,7 @@ test "enter asks about the selected commission, and y pays its outlay once" {
 }
 
 test "the shop waits at that question, where other keys do nothing, and a no changes nothing" {
-  var player = Player.in_shop(shop.on_day_131(seed: 2))
+  var player = Player(shop.on_day_131(seed: 2))
   screen_before = player.press("5{down}{down}")
   shop_before = bytes.encode(player.state.shop)
   expect screen_before.contains("$26,687") and screen_before.contains("▶ regulator")
@@ -631,7 +578,7 @@ test "the shop waits at that question, where other keys do nothing, and a no cha
 }
 
 test "a commission that can't be taken asks nothing" {
-  var player = Player.in_shop(match each(shop.Refusal.all) {
+  var player = Player(match each(shop.Refusal.all) {
     :no_first_clock => Shop(1)
     :already_open => shop.with_regulator([0, 0, 0], [8, 8, 8])
     :too_dear => shop.on_day_131(seed: 2)
@@ -642,14 +589,14 @@ test "a commission that can't be taken asks nothing" {
 }
 
 test "q at the question of taking asks to quit, and its y pays nothing" {
-  var player = Player.in_shop(shop.on_day_131())
+  var player = Player(shop.on_day_131())
   expect player.press("5\rq").contains("Close the shop for good?")
   _ = player.press("y")
   expect player.session.has_quit() and player.state.shop.commissions.open is none
 }
 
 test "the floor and the clocks page show the open commission, its counts and the time left" {
-  var player = Player.in_shop(shop.with_a_clock(6000))
+  var player = Player(shop.with_a_clock(6000))
   expect player.press("5{down}\ry").contains("0/12 pinions, 18d 0h left")
   for at, count in [12, 10, 11] {
     shop.make_pieces(edit player.state.shop, Tool.all[at], count)
@@ -664,14 +611,14 @@ test "the floor and the clocks page show the open commission, its counts and the
 }
 
 test "the floor tells of a delivery at the deadline" {
-  var player = Player.in_shop(shop.at_the_last_pinion(:mantel, 18))
+  var player = Player(shop.at_the_last_pinion(:mantel, 18))
   player.state.run_hour()
   expect player.news()[0] == "day 17 00:00 Delivered the mantel clock, for $6,000!"
   expect player.press("").contains("Clock no. 2: 8/12 arbors, 8/12 wheels, 8/12 pinions")
 }
 
 test "the floor tells of a lapse, and of the ordinary clock that its pieces finish" {
-  var player = Player.in_shop(shop.at_the_last_pinion(:mantel, 19))
+  var player = Player(shop.at_the_last_pinion(:mantel, 19))
   player.state.run_hour()
   expect player.news() == [
     "day 17 00:00 Clock no. 2 is ticking!",
@@ -681,7 +628,7 @@ test "the floor tells of a lapse, and of the ordinary clock that its pieces fini
 }
 
 test "the news and the ledger call a commission's piece scrap, even within 24 µm" {
-  var player = Player.in_shop(shop.with_a_clock(6000, reading: 14))
+  var player = Player(shop.with_a_clock(6000, reading: 14))
   _ = player.press("5{down}\ry")
   player.state.run_hour()
   shop.end_job(edit player.state.shop, :lathe, 15)
@@ -693,7 +640,7 @@ test "the news and the ledger call a commission's piece scrap, even within 24 µ
 }
 
 test "the foreman says to press r for a machine that's too loose for the commission" {
-  var player = Player.in_shop(shop.with_a_clock(20_000, reading: 12, wear_limit: 1))
+  var player = Player(shop.with_a_clock(20_000, reading: 12, wear_limit: 1))
   expect player.press("5{down}{down}\ry1")
     .contains("Foreman: The lathe reads over the commission's 11 µm. Select it and press r.")
   expect player.press("r").contains("Foreman: The drill reads over")
@@ -703,7 +650,7 @@ test "the foreman says to press r for a machine that's too loose for the commiss
 
 // Two days into a regulator, with all machines on wear 1.
 fn making_a_regulator() -> Player {
-  var player = Player.in_shop(shop.on_day_131(seed: 2))
+  var player = Player(shop.on_day_131(seed: 2))
   _ = player.press("{up}{up}--a5{down}{down}\ry1{up}")
   for _ in 0..48 { player.state.run_hour() }
   expect player.state.shop.stations.map(station => station.machine.reading()) == [9, 9, 8]
@@ -757,7 +704,7 @@ test "for a regulator, the foreman asks for closer inspections and then for good
 }
 
 test "x asks while the shop waits, and declining changes nothing" {
-  var player = Player.in_shop(shop.with_a_clock(30_000))
+  var player = Player(shop.with_a_clock(30_000))
   _ = player.press("5\ry{each(Page.all).key}")
   screen_before = player.watch(1s)
   shop_before = bytes.encode(player.state.shop)
@@ -769,7 +716,7 @@ test "x asks while the shop waits, and declining changes nothing" {
 }
 
 test "y gives the commission up, and another can be taken at once" {
-  var player = Player.in_shop(shop.with_a_clock(22_000))
+  var player = Player(shop.with_a_clock(22_000))
   expect not player.press("5x").contains("Give up")
   expect player.press("{down}{down}\ryxy").contains("No commission is open.")
   expect player.press("{up}{up}\ry").contains("Mantel clock, 18 µm: 0/12 arbors")
@@ -778,27 +725,18 @@ test "y gives the commission up, and another can be taken at once" {
 }
 
 test "q at that question asks to quit, and its y doesn't give the commission up" {
-  var player = Player.in_shop(shop.on_day_131())
+  var player = Player(shop.on_day_131())
   expect player.press("5\ryxq").contains("Close the shop for good?")
   _ = player.press("y")
   expect player.session.has_quit() and player.state.shop.commissions.open is not none
 }
 
 fn with_mantel_clock() -> Player {
-  var player = Player.in_shop(shop.on_day_131())
+  var player = Player(shop.on_day_131())
   _ = player.press("5\ry")
   while player.state.shop.commissions.open is not none { player.state.run_hour() }
   player
 }
-
-fn Player.highlighted(edit self, keys: Str) -> Text {
-  @session.send_keys(keys)
-  squeezed(ui.highlighted_text(@session.render((edit provider) => with ui.View = edit provider {
-    show(edit @state)
-  })))
-}
-
-const end = "\x1b[F"
 
 test "a delivered clock is listed, and leads to each of its parts in the ledger and back" {
   var player = with_mantel_clock(), shown = List<Text>()
@@ -833,7 +771,7 @@ fn Player.deliver(edit self, design: Design, error: Int) {
 }
 
 test "every clock is listed, newest first, and the cursor stays on its clock" {
-  var player = Player.in_shop(shop.with_a_clock(100_000))
+  var player = Player(shop.with_a_clock(100_000))
   for at in 0..20 { player.deliver(Design.all[at % 4], 2 + at % 7) }
   screen = squeezed(player.press("5"))
   expect screen.cut_text("chronometer day 1 20:00 7 µm").1 is some(below)
@@ -854,7 +792,7 @@ test "every clock is listed, newest first, and the cursor stays on its clock" {
 }
 
 test "a Left too many from a clock's parts, and then Enter twice, spends nothing" {
-  var player = Player.in_shop(shop.with_a_clock(100_000))
+  var player = Player(shop.with_a_clock(100_000))
   player.deliver(:mantel, 8)
   money = player.state.shop.books.money
   _ = player.press("5{down.repeat(4)}\r{left}{left}\r\r")
@@ -868,7 +806,7 @@ test "the ledger only goes back to a clock that the player came from" {
 }
 
 test "the ledger says what became of a piece that's in no delivered clock" {
-  var player = Player.in_shop(shop.with_a_clock(12_000))
+  var player = Player(shop.with_a_clock(12_000))
   _ = player.press("5{down}\ry")
   shop.make_pieces(edit player.state.shop, :drill, 1)
   expect player.press("4").contains("Set aside for the longcase clock")
@@ -878,7 +816,7 @@ test "the ledger says what became of a piece that's in no delivered clock" {
 }
 
 test "a clock fits the page and the ledger on the last day that the header fits" {
-  var player = Player.with_figures(9_999_999, 6000, Tally { sold: 12 })
+  var player = Player(shop.with_figures(9_999_999, 6000, Tally { sold: 12 }))
   player.deliver(:longcase, 14)
   expect squeezed(player.press("5")).contains("│ longcase clock day 9999999 01:00 14 µm │")
   expect player.press("{down.repeat(4)}\r\r").contains("In the longcase clock of day 9999999 01:00")
@@ -890,7 +828,7 @@ test "no key or size of screen crashes it once there are commissions" (
   rows: u8,
 ) {
   set_time_limit(120s)
-  var player = Player.in_shop(shop.with_a_clock(100_000))
+  var player = Player(shop.with_a_clock(100_000))
   for _ in 0..2 { player.deliver(:mantel, 8) }
   _ = player.press("5\ry{down.repeat(4)}")
   player.mash(choices, (columns, rows))
@@ -907,12 +845,12 @@ fn Player.waits_for(edit self, keys: Str = "") -> List<Tool> {
 test "the floor names a machine that has its twelve, if its reading meets the Cut within" {
   (cut_within, lathe_reading, maker) =
     each((500, 10, Tool.lathe), (15, 15, Tool.lathe), (15, 16, Tool.drill))
-  var player = Player.in_shop(shop.with_screw_waiting(12, lathe_reading, cut_within))
+  var player = Player(shop.with_screw_waiting(12, lathe_reading, cut_within))
   expect player.waits_for() == [maker]
 }
 
 test "the floor doesn't name one whose new part is yet to be inspected" {
-  var player = Player.in_shop(shop.with_screw_waiting(cut_within: 15, hours_left: (0, 10)))
+  var player = Player(shop.with_screw_waiting(cut_within: 15, hours_left: (0, 10)))
   shop.fit_new_screw(edit player.state.shop, :lathe, 4)
   for _ in 0..5 {
     expect player.waits_for() == [Tool.drill]
@@ -925,23 +863,23 @@ test "the floor doesn't name one whose new part is yet to be inspected" {
 
 test "the parts that r orders wait for the truer of two machines that have their twelve" {
   (drill_reading, maker) = each((9, Tool.drill), (10, Tool.lathe))
-  var player = Player.in_shop(shop.with_regulator([12, 12, 7], [10, drill_reading, 8]))
+  var player = Player(shop.with_regulator([12, 12, 7], [10, drill_reading, 8]))
   expect player.waits_for("{right}{right}r") == [maker, maker]
 }
 
 test "they wait for the only one that has its twelve, though the lathe reads as well or better" {
-  var player = Player.in_shop(shop.with_regulator([11, 12, 7], [each(9, 10), 10, 8]))
+  var player = Player(shop.with_regulator([11, 12, 7], [each(9, 10), 10, 8]))
   expect player.waits_for("{right}{right}r") == [Tool.drill, :drill]
 }
 
 test "giving up sends a waiting replacement to the truer machine at once" {
-  var player = Player.in_shop(shop.with_screw_waiting())
+  var player = Player(shop.with_screw_waiting())
   expect player.waits_for(" ") == [Tool.lathe]
   expect player.waits_for("xy") == [Tool.drill]
 }
 
 test "giving up leaves a replacement on the machine that has started it" {
-  var player = Player.in_shop(shop.with_screw_waiting())
+  var player = Player(shop.with_screw_waiting())
   for _ in 0..6 { player.state.run_hour() }
   expect player.press("xy").contains("being cut") and player.state.shop.commissions.open is none
   for _ in 0..4 { player.state.run_hour() }

@@ -1,0 +1,51 @@
+// Plays the game by its keys, with no terminal and no folder, and reads the screen.
+import extra/term_ui as ui
+import extra/tui { Frame }
+import ../app { App }
+import ../shop { Shop }
+import ../view
+
+pub const up = "\x1b[A"
+pub const down = "\x1b[B"
+pub const left = "\x1b[D"
+pub const right = "\x1b[C"
+pub const end = "\x1b[F"
+
+pub data Player { state: App, session: ui.Session }
+
+// Starts on the Floor, at 80 by 24, with no help open.
+pub fn Player.new(take workshop: Shop = Shop(1)) -> Player {
+  var player = Player { state: App { shop: workshop }, session: ui.Session.new((80, 24)) }
+  _ = player.press("")
+  player
+}
+
+fn Player.frame_after(edit self, keys: Str) -> Frame {
+  @session.send_keys(keys)
+  @session.render((edit provider) => with ui.View = edit provider { view.show(edit @state) })
+}
+
+// Returns the text on the screen after these keys are typed.
+pub fn Player.press(edit self, keys: Str) -> Text { @frame_after(keys).text() }
+
+// Returns just the words that are highlighted.
+pub fn Player.highlighted(edit self, keys: Str) -> Text {
+  squeezed(ui.highlighted_text(@frame_after(keys)))
+}
+
+pub fn Player.watch(edit self, time: Duration) -> Text {
+  for _ in 0..time.ms() / 25 {
+    @session.advance(25ms)
+    _ = @press("")
+  }
+
+  @press("")
+}
+
+// Goes to the Floor, and returns its two lines of news.
+pub fn Player.news(edit self) -> List<Text> {
+  @press("1").lines()[21..23].map(line => squeezed(line))
+}
+
+// Leaves out the padding, so that a test doesn't depend on the widths of columns.
+pub fn squeezed(screen: Str) -> Text { screen.words().list().join(" ") }
