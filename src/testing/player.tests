@@ -2,6 +2,8 @@
 import extra/term_ui as ui
 import extra/tui { Frame }
 import ../app { App }
+import ../commissions { Design }
+import ../parts { Tool }
 import ../shop { Shop }
 import ../view
 
@@ -45,6 +47,17 @@ pub fn Player.watch(edit self, time: Duration) -> Text {
 // Goes to the Floor, and returns its two lines of news.
 pub fn Player.news(edit self) -> List<Text> {
   @press("1").lines()[21..23].map(line => squeezed(line))
+}
+
+// Delivers a clock in the next hour, from machines with this error.
+pub fn Player.deliver(edit self, design: Design, error: Int) {
+  @state.shop.take_commission(design)
+  for tool in Tool.all {
+    shop.set_reading(edit @state.shop, tool, error)
+    shop.make_pieces(edit @state.shop, tool, 12)
+  }
+
+  @state.run_hour()
 }
 
 // Leaves out the padding, so that a test doesn't depend on the widths of columns.
