@@ -55,6 +55,16 @@ test "the keys that the help says to begin with do what it says, in the order th
   expect player.state.shop.bench().passes == [5, 5, 5] and player.state.dialog is none
 }
 
+test "other keys do nothing on the help, and once it's closed the shop runs at the normal speed" {
+  var player = Player.on_opening_help()
+  (screen, shop_before) = (player.press(""), bytes.encode(player.state.shop))
+  for key in ["2", "+", "f", "x", "?", "n"] { expect player.press(key) == screen }
+  expect bytes.encode(player.state.shop) == shop_before
+  var never_asked = Player()
+  expect player.press(each(" ", "\x1b", "\r")) == never_asked.press("")
+  expect squeezed(player.watch(1s)).contains("day 1 02:00 1×")
+}
+
 // The first clock
 
 // Plays by the keys alone until the first clock is done.

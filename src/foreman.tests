@@ -121,6 +121,12 @@ test "he asks for a wear limit as low as 3, and no lower" {
   expect advice(shop.with_readings(reading, wear_limit: each(1, 2, 3))) is none
 }
 
+test "the wear limit that he settles for grows with the reading" {
+  (wear_limit, reading) = each((5, 40), (20, 190))
+  expect advice(shop.with_readings(reading - 1, wear_limit)) == :replace_sooner(:lathe)
+  expect advice(shop.with_readings(reading, wear_limit)) is none
+}
+
 // Lowers a machine's inspections from every 48 hours.
 fn inspect_every_12_hours(edit workshop: Shop, tool: Tool) {
   for _ in 0..3 { workshop.turn(tool, :inspection_interval, :down) }

@@ -1,5 +1,6 @@
 // These tests run the real main on a simulated machine, where waiting takes no time.
 import bytes
+import file_details
 import extra/tui
 import server/scenarios {
   HostProcess, becomes_true, main_host, read_file, read_file_bytes, run_command, start_command,
@@ -50,6 +51,15 @@ test "q asks before it discards a shop that isn't saved" with scenarios {
     press(game, "n", "Replace at wear")
     game.type_text("qy")
     expect game.wait_for_exit(1s) == 0 and game.terminal_output().contains(leaves_full_screen)
+  })
+}
+
+test "with no folder, q on the opening help leaves at once" with scenarios {
+  scenarios.run(main, autostart: false, () => {
+    game = start_command("", has_terminal: true)
+    press(game, "", "enter carry on")
+    quit(game)
+    expect not game.terminal_output().contains("Close the shop for good?")
   })
 }
 
@@ -192,6 +202,35 @@ test "a shop follows its folder to a new name, and spares the shop that takes th
   })
 }
 
+fn make_link(at: Path, target: Path) {
+  main_host().run_function(() => file_details.make_symlink(target, at) catch e { panic("{e}") })
+}
+
+test "a link to a shop's folder opens that shop" with scenarios {
+  scenarios.run(main, autostart: false, () => {
+    write_file("shop/workshop.save", saves.with_commissions)
+    make_link("link", "shop")
+    game = start_command("link", has_terminal: true)
+    press(game, " ", "$28,235")
+    quit(game)
+  })
+}
+
+test "a save that's a link is refused, and left as it was" with scenarios {
+  scenarios.run(main, autostart: false, () => {
+    write_file("shop/workshop.save", saves.with_commissions)
+    write_file("other/notes", "")
+    make_link("other/workshop.save", "../shop/workshop.save")
+    game = start_command("other", has_terminal: true)
+    expect game.wait_for_exit(1s) == 1 and screen(game).contains("can't open the shop")
+    target = main_host()
+      .run_function(() => file_details.link_target("other/workshop.save") catch e { panic("{e}") })
+    expect target == "../shop/workshop.save".bytes
+    expect read_file_bytes("shop/workshop.save") is some(kept)
+      and kept[..] == saves.with_commissions
+  })
+}
+
 test "a damaged shop is reported, and left alone" with scenarios {
   scenarios.run(main, autostart: false, () => {
     write_file("shop/workshop.save", "not a shop")
@@ -223,6 +262,22 @@ test "a shop is saved every 30 seconds" with scenarios {
     wait(30s)
     expect read_file_bytes("shop/workshop.save") is some(second) and second != first
     quit(game)
+  })
+}
+
+test "Ctrl-Z saves the shop, so a kill after that loses nothing" with scenarios {
+  scenarios.run(main, autostart: false, () => {
+    write_file("shop/workshop.save", saves.with_commissions)
+    game = start_command("shop", has_terminal: true)
+    press(game, " \x1b[A+", "750 µm")
+    game.type_text("\x1a")
+    wait(1s)
+    game.signal(:kill)
+    _ = game.wait_for_exit(1s)
+
+    again = start_command("shop", has_terminal: true)
+    press(again, "", "750 µm")
+    quit(again)
   })
 }
 

@@ -14,6 +14,27 @@ test "the floor shows the goal, the foreman's advice and the news" {
 
 // The foreman
 
+// What the foreman says after these keys are typed.
+fn Player.advice(edit self, keys: Str) -> Text? {
+  screen = @press(keys)
+  copy (try screen.cut_text(" Foreman: ").1).cut('\n').0
+}
+
+test "the foreman names each supply that the shop can afford, hands first" {
+  var player = Player(saves.shop_in(saves.clockmaker))
+  for keys in [" ", "3\r1"] {
+    expect player.advice(keys) == "We can afford more hands at the bench. Press 3."
+  }
+
+  expect player.advice("3\r1") == "We can afford a better oil. Press 3."
+  expect player.state.shop.books.money == 25_065
+}
+
+test "the foreman names the machine whose wear limit is too high" {
+  var player = Player(saves.shop_in(saves.with_commissions))
+  expect player.advice(" ") == `Wear counts for more now. Lower the lathe's "Replace at wear".`
+}
+
 test "the foreman names the machine that's making scrap, and moves on once that's seen to" {
   var player = Player(saves.shop_in(saves.young))
   _ = player.press("")
@@ -51,12 +72,6 @@ fn making_a_regulator() -> Player {
   for _ in 0..48 { player.state.run_hour() }
   expect player.state.shop.stations.map(station => station.machine.reading()) == [9, 9, 8]
   player
-}
-
-// What the foreman says after these keys are typed.
-fn Player.advice(edit self, keys: Str) -> Text? {
-  screen = @press(keys)
-  copy (try screen.cut_text(" Foreman: ").1).cut('\n').0
 }
 
 fn needs_care(name: Str) -> Text {

@@ -2,7 +2,8 @@
 import bytes
 import ../books { Tally }
 import ../parts { Tool }
-import ../testing/player { Player, down, end, left, squeezed, up }
+import ../testing/player { Player, down, end, left, right, squeezed, up }
+import ../testing/saves
 
 // Commissions
 
@@ -77,11 +78,7 @@ test "a delivered clock is listed, and leads to each of its parts in the ledger 
   for _ in 0..36 {
     screen = player.press("\r")
     expect screen.contains("In the mantel clock of day 140 04:00")
-    shown.push(
-      squeezed(
-        screen.lines()[2].cut_text("││").1?.cut_text("generation").0 else panic("no part is shown")
-      )
-    )
+    shown.push(player.part_shown(""))
     expect player.press("s{left}{left}{down}").contains("Its parts")
   }
 
@@ -110,6 +107,27 @@ test "every clock is listed, newest first, and the cursor stays on its clock" {
   expect player.highlighted("{left}{left}{up.repeat(20)}")
     .ends_with("mantel clock day 1 21:00 18 µm")
   expect player.press(up).contains("▶ chronometer") and player.state.shop.commissions.open is none
+}
+
+test "the arrows lead from the offers to a part's parent, and Left retraces each step" {
+  var player = Player(saves.shop_in(saves.with_commissions))
+  expect player.press(" 5").contains("▶ mantel clock")
+  on_chronometer = player.press(up)
+  expect on_chronometer.contains("▶ chronometer")
+  on_clock = player.press(down)
+  expect player.highlighted("").ends_with("mantel clock day 140 04:00 17 µm")
+  expect player.highlighted(each(right, "\r")).contains("#310 arbor")
+  on_piece = player.press(down)
+  expect player.part_shown("\r") == "#313 arbor" and player.part_shown("s") == "#285 screw"
+
+  expect player.part_shown(left) == "#313 arbor"
+  for screen in [on_piece, on_clock, on_chronometer] { expect player.press(left) == screen }
+}
+
+test "with no clock delivered, Down goes from the last offer round to the first" {
+  var player = Player(saves.shop_in(saves.clockmaker))
+  expect player.press(" 5{up}").contains("▶ chronometer")
+  expect player.press(down).contains("▶ mantel clock")
 }
 
 test "a Left too many from a clock's parts, and then Enter twice, spends nothing" {

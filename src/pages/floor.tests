@@ -60,6 +60,19 @@ test "the floor shows each machine's own work and orders, and the newest news fi
   }
 }
 
+test "under 23 rows, the floor leaves out the pictures and has more news" {
+  var player = Player(saves.shop_in(saves.with_commissions))
+  player.session.resize((80, 23))
+  tall = player.press(" ")
+  expect tall.contains("▄▀▀▀▀▀▄") and tall.count("\n day ") == 1
+
+  player.session.resize((80, 22))
+  short = player.press("")
+  news = short.lines().filter(line => line.starts_with(" day "))
+  expect not short.contains("▄▀▀▀▀▀▄") and news.size == 4
+  expect news[2] == " day 163 13:00  Clunk! The drill's bearing took a knock."
+}
+
 // Replacements
 
 test "the floor shows how far along each replacement is" {

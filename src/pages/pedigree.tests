@@ -1,6 +1,6 @@
 // The way here from a delivered clock, and back, is in clocks.tests.
 import ../shop
-import ../testing/player { Player, down, left, squeezed, up }
+import ../testing/player { Player, down, end, home, left, squeezed, up }
 import ../testing/saves
 
 test "the ledger opens at the newest part, and leads to its parents and back" {
@@ -15,6 +15,15 @@ test "the ledger opens at the newest part, and leads to its parents and back" {
   expect player.press("bb").contains("It came with the shop, at 140 µm.")
   expect player.press(left) == screen
   expect player.press(up).contains("Cut on the grinder, day 1 08:00")
+}
+
+test "Home and End go to the oldest part and the newest, and the oldest leads nowhere" {
+  var player = Player(saves.shop_in(saves.young))
+  expect player.part_shown(" 4") == "#11 bearing" and player.part_shown(home) == "#0 screw"
+  screen = player.press("")
+  expect screen.contains("It came with the shop, at 170 µm.")
+  for key in ["s", "b", left] { expect player.press(key) == screen }
+  expect player.part_shown(end) == "#11 bearing"
 }
 
 test "the ledger shows a part's parents as worn as they were when they made it" {

@@ -11,6 +11,7 @@ pub const up = "\x1b[A"
 pub const down = "\x1b[B"
 pub const left = "\x1b[D"
 pub const right = "\x1b[C"
+pub const home = "\x1b[H"
 pub const end = "\x1b[F"
 
 pub data Player { state: App, session: ui.Session }
@@ -47,6 +48,12 @@ pub fn Player.watch(edit self, time: Duration) -> Text {
 // Goes to the Floor, and returns its two lines of news.
 pub fn Player.news(edit self) -> List<Text> {
   @press("1").lines()[21..23].map(line => squeezed(line))
+}
+
+// The part that the Ledger is showing, after these keys are typed.
+pub fn Player.part_shown(edit self, keys: Str) -> Text {
+  screen = @press(keys)
+  squeezed(screen.lines()[2].cut_text("││").1?.cut_text("generation").0 else panic("there's none"))
 }
 
 // Delivers a clock in the next hour, from machines with this error.
