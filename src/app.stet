@@ -33,8 +33,9 @@ pub type Dialog =
   | confirm_take(Design)
   | confirm_give_up
 
-// In a game with a folder, q only asks for a save. Once that has worked, the game is over.
-pub type Stage = playing | saving_to_quit | saved_and_quit
+// The view doesn't know whether there's a folder to save to, so q only asks to quit, and
+// save_rules.stet answers. Once the save for that has worked, the game is over.
+pub type Stage = playing | quit_requested | saved_and_quit
 
 // The cursor on the Clocks page. `clock` is a position among the deliveries, oldest first, so the
 // cursor stays on its clock when another is delivered.
@@ -42,7 +43,6 @@ pub type Choice = offer(Design) | delivery(clock: Size) | piece(clock: Size, at:
 
 pub data App {
   shop: Shop,
-  has_folder: Bool = false,
   // The shop's hour at its last good save.
   saved_hour: Size? = none,
   save_failure: Text? = none,
@@ -70,6 +70,8 @@ pub fn App.run_hour(edit self) {
   @shop.run_hour()
   if not had_clock and @shop.clocks() > 0 { @dialog = :first_clock(@shop.hour) }
 }
+
+pub fn App.request_quit(edit self) { @stage = :quit_requested }
 
 pub fn App.open(edit self, page: Page) {
   @page = page

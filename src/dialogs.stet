@@ -74,20 +74,8 @@ fn notice(edit state: App, title: Str, width: Size, body: fn()) {
       state.dialog = none
     }
 
-    if ui.is_pressed(:char('q')) { request_quit(edit state) }
+    if ui.is_pressed(:char('q')) { state.request_quit() }
   })
-}
-
-pub fn request_quit(edit state: App) {
-  claim identical(state.shop, old state.shop)
-
-  if state.has_folder {
-    state.stage = :saving_to_quit
-  } else if state.shop.hour == 0 {
-    ui.quit()
-  } else {
-    state.dialog = :confirm_quit
-  }
 }
 
 fn confirm_quit(edit state: App) {
@@ -113,7 +101,7 @@ fn confirm_take(edit state: App, design: Design) {
     }
 
     if ui.is_pressed(:char('n'), help: "go back") or ui.is_pressed(:escape) { state.dialog = none }
-    if ui.is_pressed(:char('q')) { request_quit(edit state) }
+    if ui.is_pressed(:char('q')) { state.request_quit() }
     ui.key_help()
   })
 }
@@ -131,7 +119,7 @@ fn confirm_give_up(edit state: App) {
     }
 
     if ui.is_pressed(:char('n'), help: "keep it") or ui.is_pressed(:escape) { state.dialog = none }
-    if ui.is_pressed(:char('q')) { request_quit(edit state) }
+    if ui.is_pressed(:char('q')) { state.request_quit() }
     ui.key_help()
   })
 }

@@ -1,6 +1,9 @@
 import bytes
+import system { FakeDisk }
+import ./saving
 import ./app { Page }
 import ./testing/player { Player, down, left, squeezed, up }
+import ./testing/saves
 
 // The help
 
@@ -100,12 +103,15 @@ test "the first clock's notice and the help say how to find commissions" {
     and player.help_text().contains("Keys 1 to 5")
 }
 
-test "q on the first clock's notice saves before it leaves" {
+test "q on the first clock's notice saves before it leaves"
+    with Fs, Disk, FileInfo, FileControl = FakeDisk.new() {
   var player = clockmaker()
-  player.state.has_folder = true
+  player.home = saving.lock("shop")
   expect player.press("").contains("It ticks!")
   _ = player.press("q")
-  expect player.state.stage is :saving_to_quit and not player.session.has_quit()
+  expect player.session.has_quit()
+  expect bytes.encode(saves.shop_in(Fs.files["shop/workshop.save"]))
+    == bytes.encode(player.state.shop)
 }
 
 // Quitting

@@ -10,9 +10,9 @@ import extra/term_ui as ui
 import ./app { App }
 import ./dialogs
 import ./display
+import ./save_rules
 import ./saving { LockedFolder }
 import ./shop { Shop }
-import ./view
 
 // An idle workshop whose machines make each other's replacement parts.
 data Options {
@@ -23,15 +23,14 @@ Options is cli.Cli { folder as "FOLDER" }
 
 // How long the program has to finish after a signal such as SIGTERM.
 const time_to_stop = 5s
-const save_interval = 30s
 
 // Nothing else writes a file, or saves a shop.
 claim never uses files except [saving.lock, saving.load, saving.save]
-claim never uses saving.save except [try_to_save]
-claim never uses try_to_save except [run_and_save]
+claim never uses saving.save except [save_rules.try_to_save]
+claim never uses save_rules.try_to_save except [run_and_save]
 
 // Nothing else quits the game.
-claim never uses ui.quit except [show_and_save]
+claim never uses ui.quit except [save_rules.run_pass]
 
 // Nothing else pays an outlay.
 claim never uses Shop.take_commission except [dialogs.show]
@@ -54,70 +53,6 @@ claim before saving.save(_, _) inside terminal.full_screen { true }
 
 fn new_game() -> App { App { shop: Shop(Random.below(1 << 32)), dialog: :help } }
 
-// Returns whether it worked. The game goes on after a failure, and the next save tries again.
-fn try_to_save(edit state: App, home: LockedFolder) -> Bool {
-  saving.save(home, state.shop) catch e {
-    state.save_failure = "{e}"
-    return false
-  }
-
-  state.save_failure = none
-  state.saved_hour = state.shop.hour
-  true
-}
-
-fn autosave(edit state: App, home: LockedFolder) {
-  claim identical(state.shop, old state.shop)
-
-  // Ctrl-Z can leave the game stuck on a frozen terminal, where a signal couldn't save it.
-  var is_due = ui.every("save", save_interval)
-  ui.intercept_keys(event => {
-    if event is :key(:char('z'), :ctrl) { is_due = true }
-    false
-  })
-
-  if not is_due { return }
-  if try_to_save(edit state, home) and state.dialog is some(:confirm_quit) { state.dialog = none }
-}
-
-fn save_and_quit(edit state: App, home: LockedFolder) {
-  claim identical(state.shop, old state.shop)
-
-  if try_to_save(edit state, home) {
-    state.stage = :saved_and_quit
-    ui.quit()
-  } else {
-    state.stage = :playing
-    state.dialog = :confirm_quit
-  }
-}
-
-// One pass of the view, which runs after every key or timer.
-fn show_and_save(edit state: App, home: read LockedFolder?) {
-  require state.has_folder == (home is not none)
-
-  // A game with a folder only quits with its shop saved just as it's left, or when the player has
-  // been asked and says yes.
-  claim home is none
-    or not ui.quit called
-    or (last saving.save(_, saved) returned _ and identical(saved, state.shop))
-    or (old state.dialog is some(:confirm_quit) and ui.is_pressed(:char('y')) returned true)
-
-  // The save on leaving is only skipped after one that worked, with no change to the shop since.
-  claim if state.stage is :saved_and_quit and home is not none {
-    (last saving.save(_, saved) returned _ and identical(saved, state.shop))
-      or (old state.stage is :saved_and_quit and identical(state.shop, old state.shop))
-  }
-
-  folder = home else return view.show(edit state)
-
-  // There's no later save, so a pass that comes after the quit mustn't change the shop.
-  if state.stage is :saved_and_quit { return }
-  autosave(edit state, folder)
-  view.show(edit state)
-  if state.stage is :saving_to_quit { save_and_quit(edit state, folder) }
-}
-
 // Runs the view until it ends, and then makes the last save.
 fn run_and_save(edit state: App, home: read LockedFolder?, screen: terminal.Screen) -> ui.Ending {
   // However the view ends, the last save is of the shop as it's left, unless q has made that save.
@@ -133,21 +68,15 @@ fn run_and_save(edit state: App, home: read LockedFolder?, screen: terminal.Scre
     ScreenIo.suspend,
   ]
 
-  state.has_folder = home is not none
-
   // `ui.run` would copy the whole ledger at every event.
   options = ui.Options { uses_mouse: false, uses_alt: false }
   ending = with ScreenIo = display.Interruptible { screen } {
     ui.run_without_undo(options, (edit provider) => with ui.View = edit provider {
-      show_and_save(edit state, home)
+      save_rules.run_pass(edit state, home)
     })
   }
 
-  if home is some(folder) and state.stage is not :saved_and_quit {
-    // A signal cancels this task.
-    _ = as_cleanup(() => try_to_save(edit state, folder))
-  }
-
+  save_rules.make_last_save(edit state, home)
   ending
 }
 

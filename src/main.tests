@@ -7,6 +7,7 @@ import server/scenarios {
   wait, write_file,
 }
 import ./app { Page }
+import ./save_rules { save_interval }
 import ./testing/saves
 import ./widgets
 

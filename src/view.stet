@@ -36,7 +36,7 @@ pub fn show(edit state: App) {
 
   if ui.is_pressed(:char(' ')) { state.is_paused = not state.is_paused }
   if ui.is_pressed(:char('f')) { state.speed = state.speed.next() }
-  if ui.is_pressed(:char('q')) { dialogs.request_quit(edit state) }
+  if ui.is_pressed(:char('q')) { state.request_quit() }
   if ui.is_pressed(:char('?')) { state.dialog = :help }
   if state.shop.commissions.open is not none and ui.is_pressed(:char('x')) {
     state.dialog = :confirm_give_up

@@ -1,11 +1,12 @@
-// Plays the game by its keys, with no terminal and no folder, and reads the screen.
+// Plays the game by its keys, with no terminal, and reads the screen.
 import extra/term_ui as ui
 import extra/tui { Frame }
 import ../app { App }
 import ../commissions { Design }
 import ../parts { Tool }
+import ../save_rules
+import ../saving { LockedFolder }
 import ../shop { Shop }
-import ../view
 
 pub const up = "\x1b[A"
 pub const down = "\x1b[B"
@@ -14,9 +15,9 @@ pub const right = "\x1b[C"
 pub const home = "\x1b[H"
 pub const end = "\x1b[F"
 
-pub data Player { state: App, session: ui.Session }
+pub data Player { state: App, session: ui.Session, home: LockedFolder? = none }
 
-// Starts on the Floor, at 80 by 24, with no help open.
+// Starts on the Floor, at 80 by 24, with no help open and no folder.
 pub fn Player.new(take workshop: Shop = Shop(1)) -> Player {
   var player = Player { state: App { shop: workshop }, session: ui.Session.new((80, 24)) }
   _ = player.press("")
@@ -25,7 +26,9 @@ pub fn Player.new(take workshop: Shop = Shop(1)) -> Player {
 
 fn Player.frame_after(edit self, keys: Str) -> Frame {
   @session.send_keys(keys)
-  @session.render((edit provider) => with ui.View = edit provider { view.show(edit @state) })
+  @session.render((edit provider) => with ui.View = edit provider {
+    save_rules.run_pass(edit @state, @home)
+  })
 }
 
 // Returns the text on the screen after these keys are typed.
