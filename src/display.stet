@@ -19,12 +19,12 @@ pub Interruptible is ScreenIo {
 
   // After SIGCONT, the terminal's own wait prints to take the screen back.
   fn wait_for_resize(self) -> ScreenIo.wait_for_resize {
-    var printed = Captured {}
-    needs_redraw = with Stdout = edit printed { @screen.wait_for_resize() }
+    var deferred = DeferredOutput {}
+    needs_redraw = with Stdout = edit deferred { @screen.wait_for_resize() }
 
     // The view cancels this wait whenever a key or a timer comes.
-    if not printed.bytes.is_empty() {
-      _ = tasks.uncanceled(time_to_resume, () => send(printed.bytes))
+    if not deferred.bytes.is_empty() {
+      _ = tasks.uncanceled(time_to_resume, () => send(deferred.bytes))
     }
 
     if needs_redraw { :resized } else { :canceled }
@@ -42,9 +42,11 @@ fn send(output: [u8]) -> ScreenIo.draw {
   }
 }
 
-type Captured { bytes: List<u8> = [] }
+// Stands in for standard output, and keeps what's written in place of sending it. An ordinary write
+// waits for a frozen terminal even after a signal, so these bytes go by `send` afterward.
+type DeferredOutput { bytes: List<u8> = [] }
 
-Captured is Stdout {
+DeferredOutput is Stdout {
   forward write_unbuffered
 
   fn write(edit self, data: [u8]) { @bytes.extend(data) }
