@@ -14,7 +14,7 @@ pub fn Books.new() -> Books { Books {} }
 pub fn Books.tally(self, good: Good) -> Tally { @tallies.get(good) else Tally {} }
 
 // Offers a finished piece to its buyer, and returns whether it sold.
-pub fn Books.deliver(edit self, good: Good, error: Microns, tolerance: Microns) -> Bool {
+pub fn Books.sell_or_scrap(edit self, good: Good, error: Microns, tolerance: Microns) -> Bool {
   claim result == (error <= tolerance)
   claim @money == old @money + if result { good.price } else { 0 }
 
@@ -39,6 +39,6 @@ pub fn Books.pay(edit self, price: Size) {
 
 test "a piece at the tolerance sells, and one past it is scrap" {
   var books = Books()
-  expect books.deliver(:axle, 260, 260) and not books.deliver(:axle, 261, 260)
+  expect books.sell_or_scrap(:axle, 260, 260) and not books.sell_or_scrap(:axle, 261, 260)
   expect books.money == 5 and books.tally(:axle) == Tally { sold: 1, scrapped: 1 }
 }

@@ -394,9 +394,9 @@ fn Shop.work(edit self, tool: Tool) {
   match @stations[Int(tool)].machine.work(@hour) {
     :nothing => {}
     :inspected(found) => @review_inspection(tool, found)
-    :made(:for_sale(good), setup) => @deliver(good, Maker { tool, setup, hour: @hour })
+    :made(:for_sale(good), setup) => @finish_piece(good, none, Maker { tool, setup, hour: @hour })
     :made(:commissioned(commission), setup) =>
-      @deliver_for(commission, Maker { tool, setup, hour: @hour })
+      @finish_piece(goods.clock_part(tool), commission, Maker { tool, setup, hour: @hour })
     :made(:replacement(place, _), setup) => {
       serial = @ledger.record(:machine_part(place.slot), :cut(Maker { tool, setup, hour: @hour }))
       @spares.move_to(place, :finishing(serial, 0))
@@ -415,33 +415,22 @@ fn Shop.review_inspection(edit self, tool: Tool, found: Setup) {
   }
 }
 
-fn Shop.deliver(edit self, good: Good, maker: Maker) {
-  if good.is_clock_part() { _ = @ledger.record(:clock_part(good), :cut(maker)) }
-
-  clocks_before = @clocks()
-  error = maker.setup.error()
-  if not @books.deliver(good, error, good.tolerance) {
-    return @report(:scrapped(maker.tool, good, error))
+// `commission` is the one that the piece's job was started for, which may have lapsed since.
+fn Shop.finish_piece(edit self, good: Good, commission: Commission?, maker: Maker) {
+  (tool, error) = (maker.tool, maker.setup.error())
+  (kind, tolerance, scrap): (Kind, Microns, Event) = match commission?.design {
+    some(design) =>
+      (:commissioned_part(good, design), design.tolerance, :scrapped_for(design, tool, error))
+    none => (:clock_part(good), good.tolerance, :scrapped(tool, good, error))
   }
 
+  serial: Serial? = if good.is_clock_part() { @ledger.record(kind, :cut(maker)) } else { none }
+  clocks_before = @clocks()
+  if not @books.sell_or_scrap(good, error, tolerance) { return @report(scrap) }
   if @books.tally(good).sold == 1 { @report(:first_sale(good)) }
-  @report_new_clock(clocks_before)
-}
 
-// The commission may have lapsed since the job was started.
-fn Shop.deliver_for(edit self, commission: Commission, maker: Maker) {
-  (good, design, error) = (goods.clock_part(maker.tool), commission.design, maker.setup.error())
-  serial = @ledger.record(:commissioned_part(good, design), :cut(maker))
-
-  clocks_before = @clocks()
-  if not @books.deliver(good, error, design.tolerance) {
-    return @report(:scrapped_for(design, maker.tool, error))
-  }
-
-  if @commissions.wanted_from(maker.tool) == commission {
-    @commissions.set_aside(maker.tool, serial)
-  }
-
+  is_wanted = commission is not none and @commissions.wanted_from(tool) == commission
+  if is_wanted and serial is some(piece) { @commissions.set_aside(tool, piece) }
   @report_new_clock(clocks_before)
 }
 

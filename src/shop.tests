@@ -67,12 +67,12 @@ test "a piece is paid for at its tolerance, and is scrap a micron past it" {
 test "a clock takes twelve good pieces of each kind" {
   var shop = Shop(1)
   for _ in 0..12 {
-    expect shop.books.deliver(:arbor, 24, 24) and shop.books.deliver(:wheel, 24, 24)
+    expect shop.books.sell_or_scrap(:arbor, 24, 24) and shop.books.sell_or_scrap(:wheel, 24, 24)
   }
 
-  for error in 14..=25 { _ = shop.books.deliver(:pinion, error, 24) }
+  for error in 14..=25 { _ = shop.books.sell_or_scrap(:pinion, error, 24) }
   expect shop.clocks() == 0
-  expect shop.books.deliver(:pinion, 24, 24) and shop.clocks() == 1
+  expect shop.books.sell_or_scrap(:pinion, 24, 24) and shop.clocks() == 1
 }
 
 test "an upgrade is paid for, and takes effect" {
@@ -86,13 +86,13 @@ test "an upgrade is paid for, and takes effect" {
 
 test "an upgrade can be bought with exactly its price, and the best has no next" {
   var shop = Shop(1)
-  for _ in 0..49 { _ = shop.books.deliver(:hinge, 1, 500) }
+  for _ in 0..49 { _ = shop.books.sell_or_scrap(:hinge, 1, 500) }
   expect not shop.can_buy(:oil)
-  _ = shop.books.deliver(:hinge, 1, 500)
+  _ = shop.books.sell_or_scrap(:hinge, 1, 500)
   shop.buy(:oil)
   expect shop.books.money == 0 and shop.levels == Levels { oil: 1 }
 
-  for _ in 0..100 { _ = shop.books.deliver(:arbor, 1, 24) }
+  for _ in 0..100 { _ = shop.books.sell_or_scrap(:arbor, 1, 24) }
   for _ in 0..2 { shop.buy(:oil) }
   expect shop.books.money == 13_000 and not shop.can_buy(:oil)
 }
