@@ -222,8 +222,15 @@ pub fn Shop.take_commission(edit self, design: Design) {
   @commissions.begin(design, @hour)
 }
 
-// Ends the open commission with no fee, which frees its pieces for ordinary clocks.
+// The player's move, which makes the open commission lapse before its deadline.
 pub fn Shop.give_up(edit self) {
+  claim @commissions.open is none and @commissions.delivered == old @commissions.delivered
+
+  @lapse_commission()
+}
+
+// Ends the open commission with no fee, which frees its pieces for ordinary clocks.
+fn Shop.lapse_commission(edit self) {
   claim @commissions.open is none and @commissions.delivered == old @commissions.delivered
 
   open = @commissions.open else panic("no commission is open")
@@ -340,7 +347,7 @@ fn Shop.settle_commission(edit self) {
     @books.receive(design.fee)
     @report(:delivered(design))
   } else if @hour >= open.deadline {
-    @give_up()
+    @lapse_commission()
   }
 }
 
