@@ -27,6 +27,10 @@ pub table suits(good: Good, tool: Tool) -> Bool {
 
 pub fn Good.is_clock_part(self) -> Bool { self is :arbor | :wheel | :pinion }
 
+// All three clock parts have the same terms, so the arbor's row can speak for any of them.
+pub const clock_part_tolerance = Good.arbor.tolerance
+pub const clock_part_hours = Good.arbor.hours
+
 // A clock takes this many of each clock part.
 pub const pieces_per_clock = 12
 
@@ -42,4 +46,9 @@ test "every good has a machine, and finer work pays more by the hour" {
   for finer in Good.all.filter(other => other.tolerance < good.tolerance) {
     expect finer.price * good.hours > good.price * finer.hours
   }
+}
+
+test "every clock part has the same tolerance and hours" {
+  good = clock_part(each(Tool.all))
+  expect good.tolerance == clock_part_tolerance and good.hours == clock_part_hours
 }

@@ -33,7 +33,7 @@ pub fn Activity.hours(self) -> Size {
     :fitting(_) => fitting_hours
     :cutting(:for_sale(good)) => good.hours
     :cutting(:replacement(_, _)) => replacement_hours
-    :cutting(:commissioned(_)) => Good.arbor.hours
+    :cutting(:commissioned(_)) => goods.clock_part_hours
   }
 }
 

@@ -57,14 +57,14 @@ fn progress(counts: [Int]) -> Text {
 fn goal(workshop: Shop) -> Text {
   if commission_goal(workshop) is some(text) { return text }
   if foreman.next_good(workshop) is some(good) {
-    return "Next: a {good.title}, within {good.tolerance} µm. Clock parts need {Good.arbor.tolerance} µm."
+    return "Next: a {good.title}, within {good.tolerance} µm. Clock parts need {goods.clock_part_tolerance} µm."
   }
 
   clocks = workshop.clocks()
   on_hand = Tool.all.map(
     tool => min(workshop.ordinary_pieces(tool) - clocks * pieces_per_clock, pieces_per_clock)
   )
-  "Clock no. {clocks + 1}: {progress(on_hand)}, each within {Good.arbor.tolerance} µm."
+  "Clock no. {clocks + 1}: {progress(on_hand)}, each within {goods.clock_part_tolerance} µm."
 }
 
 fn words(advice: Advice) -> Text {
