@@ -424,6 +424,8 @@ fn Shop.review_inspection(edit self, tool: Tool, found: Setup) {
 
 // `commission` is the one that the piece's job was started for, which may have lapsed since.
 fn Shop.finish_piece(edit self, good: Good, commission: Commission?, maker: Maker) {
+  proved require commission is none or good == part_from(maker.tool)
+
   (tool, error) = (maker.tool, maker.setup.error())
   (kind, tolerance, scrap): (Kind, Microns, Event) = match commission?.design {
     some(design) =>
