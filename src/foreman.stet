@@ -130,9 +130,3 @@ fn good_to_resume(workshop: Shop, tool: Tool) -> Good? {
   best = try possible.max_by(good => good.price)
   if station.orders.wants(best) { none } else { best }
 }
-
-// The next rung of the ladder, or none once only clock parts are left.
-pub fn next_good(workshop: Shop) -> Good? {
-  finest_sold = Good.all.last_where(good => workshop.books.tally(good).sold > 0) else return :hinge
-  Good.all.first_where(good => good.tolerance < finest_sold.tolerance and not good.is_clock_part())
-}

@@ -56,7 +56,7 @@ fn progress(counts: [Int]) -> Text {
 
 fn goal(workshop: Shop) -> Text {
   if commission_goal(workshop) is some(text) { return text }
-  if foreman.next_good(workshop) is some(good) {
+  if next_good(workshop) is some(good) {
     return "Next: a {good.title}, within {good.tolerance} µm. Clock parts need {goods.clock_part_tolerance} µm."
   }
 
@@ -65,6 +65,12 @@ fn goal(workshop: Shop) -> Text {
     tool => min(workshop.ordinary_pieces(tool) - clocks * pieces_per_clock, pieces_per_clock)
   )
   "Clock no. {clocks + 1}: {progress(on_hand)}, each within {goods.clock_part_tolerance} µm."
+}
+
+// The next rung of the ladder, or none once only clock parts are left.
+fn next_good(workshop: Shop) -> Good? {
+  finest_sold = Good.all.last_where(good => workshop.books.tally(good).sold > 0) else return :hinge
+  Good.all.first_where(good => good.tolerance < finest_sold.tolerance and not good.is_clock_part())
 }
 
 fn words(advice: Advice) -> Text {

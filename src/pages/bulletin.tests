@@ -1,4 +1,5 @@
 import ../machine { Place }
+import ../testing/heeding
 import ../testing/player { Player, down, left, right, up }
 import ../testing/saves
 
@@ -10,6 +11,13 @@ test "the floor shows the goal, the foreman's advice and the news" {
   }
 
   expect not player.press("++a").contains("Foreman")
+}
+
+test "the goal starts at hinges, and has no goods left by the first clock" {
+  var workshop = Shop(each(0..10))
+  expect next_good(workshop) == :hinge
+  expect heeding.advice_makes_a_clock(edit workshop, 150)
+  expect next_good(workshop) is none
 }
 
 // The foreman
