@@ -1,7 +1,7 @@
 // Advice for the player. The foreman changes nothing, and knows only what the player can see.
 import ./commissions { Design }
 import ./goods { Good }
-import ./parts { Tool }
+import ./parts { Microns, Tool }
 import ./shop { Shop }
 import ./upgrades { Upgrade }
 
@@ -12,9 +12,6 @@ pub const advised_passes = 5
 
 const advised_interval = 24
 pub const interval_for_finest_clocks = 12
-
-// A lower limit earns less, unless a commission needs the accuracy.
-const least_paying_wear_limit = 3
 
 pub type Advice =
   | finish_more(Tool)
@@ -28,36 +25,43 @@ pub type Advice =
   | inspect_for_clock(Tool)
   | stop_goods(Tool)
 
-// The most pressing thing to do.
+// What the shop is working toward. A wear limit under 3 earns less, and stopped goods earn nothing,
+// but both help a commission. Unseen wear, or the wear of making goods, can lose the finest clocks.
+table Aim      | least_wear_limit: Size | wants_goods: Bool | needs_care: Bool {
+  earning      | 3                      | true              | false
+  fine_clock   | 1                      | false             | false
+  finest_clock | 1                      | false             | true
+}
+
+table aim_during(commission: Design?) -> Aim {
+  none                                   => :earning
+  some(:mantel) or some(:longcase)       => :fine_clock
+  some(:regulator) or some(:chronometer) => :finest_clock
+}
+
+// The most pressing thing to do. This is his whole order of priority, and each of the functions
+// below looks for one thing.
 pub fn advice(workshop: Shop) -> Advice? {
   claim if result is some(given) { is_borne_out(given, workshop) }
 
-  if with_fewer_passes(workshop, passes_to_improve) is some(tool) { return :finish_more(tool) }
+  aim = aim_during(workshop.commissions.open?.commission.design)
+  if too_few_passes(workshop, passes_to_improve) is some(found) { return found }
+  if part_that_nothing_can_cut(workshop) is some(found) { return found }
 
-  for place in workshop.spares.wanted() {
-    if is_all_inspected(workshop) and workshop.maker_for(place) is none {
-      return :loosen_tolerance(place.tool)
-    }
-  }
-
+  // All of one machine's upkeep comes before any of the next one's.
   for tool in Tool.all {
-    if upkeep_advice(workshop, tool) is some(found) { return found }
+    upkeep = too_loose_to_work(workshop, tool)
+      else making_scrap(workshop, tool)
+      else wear_limit_too_high(workshop, tool, aim.least_wear_limit)
+    if upkeep is not none { return upkeep }
   }
 
-  for upgrade in Upgrade.all {
-    if workshop.can_buy(upgrade) { return :buy(upgrade) }
-  }
+  if affordable_supply(workshop) is some(found) { return found }
 
-  // A player may have stopped an order on purpose, so this mustn't hide the advice above. During a
-  // commission, stopping goods saves wear.
-  if workshop.commissions.open is none {
-    for tool in Tool.all {
-      if good_to_resume(workshop, tool) is some(good) { return :resume(tool, good) }
-    }
-  }
-
-  if with_fewer_passes(workshop, advised_passes) is some(tool) { return :finish_more(tool) }
-  finest_clock_advice(workshop)
+  // A player may have stopped an order on purpose, so this mustn't hide the advice above.
+  if aim.wants_goods and best_good_stopped(workshop) is some(found) { return found }
+  if too_few_passes(workshop, advised_passes) is some(found) { return found }
+  if aim.needs_care { rare_inspections(workshop) else goods_on_order(workshop) } else { none }
 }
 
 // He only judges how true a machine is by an inspection of the parts that it has now.
@@ -72,61 +76,76 @@ spec fn is_borne_out(given: Advice, workshop: Shop) -> Bool {
   }
 }
 
-fn with_fewer_passes(workshop: Shop, passes: Size) -> Tool? {
-  Tool.all.first_where(tool => workshop.station(tool).orders.passes < passes)
+fn too_few_passes(workshop: Shop, passes: Size) -> Advice? {
+  :finish_more(try Tool.all.first_where(tool => workshop.station(tool).orders.passes < passes))
 }
 
-fn is_all_inspected(workshop: Shop) -> Bool {
-  workshop.stations.all(station => station.machine.inspection is not none)
+// A machine that's yet to be inspected may turn out to be able to cut it.
+fn part_that_nothing_can_cut(workshop: Shop) -> Advice? {
+  if workshop.stations.any(station => station.machine.inspection is none) { return none }
+  stuck = try workshop.spares.wanted().first_where(place => workshop.maker_for(place) is none)
+  :loosen_tolerance(stuck.tool)
 }
 
-fn upkeep_advice(workshop: Shop, tool: Tool) -> Advice? {
-  claim if result is some(given) { is_borne_out(given, workshop) }
+// A machine with no work doesn't wear, so no inspection will ever order its parts.
+fn too_loose_to_work(workshop: Shop, tool: Tool) -> Advice? {
+  if workshop.spares.queue.any(spare => spare.place.tool == tool) { return none }
+  reading = try workshop.station(tool).machine.reading()
+  if reading > Good.hinge.tolerance { return :rebuild(tool) }
 
-  station = workshop.station(tool)
-  reading = station.machine.reading()
+  design = (try workshop.commissions.wanted_from(tool)).design
+  if reading > design.tolerance { :rebuild_for(design, tool) } else { none }
+}
 
-  // A machine with no work doesn't wear, so no inspection will ever order its parts.
-  has_spare_coming = workshop.spares.queue.any(spare => spare.place.tool == tool)
-  is_useless = reading is some(error) and error > Good.hinge.tolerance
-  if is_useless and not has_spare_coming { return :rebuild(tool) }
-  if workshop.commissions.wanted_from(tool) is some(commission) and not has_spare_coming {
-    design = commission.design
-    if reading is some(error) and error > design.tolerance { return :rebuild_for(design, tool) }
-  }
-
-  interval = station.orders.inspection_interval
+fn making_scrap(workshop: Shop, tool: Tool) -> Advice? {
+  interval = workshop.station(tool).orders.inspection_interval
   has_new_scrap = workshop.news.any(
     item => workshop.hour - item.hour < interval and item.event.scrapped_by() == tool
   )
-  if has_new_scrap and interval > advised_interval { return :inspect_sooner(tool) }
-  least_limit = if workshop.commissions.open is none { least_paying_wear_limit } else { 1 }
-  advised_limit = max((try reading) / 10 + 1, least_limit)
-  if station.orders.wear_limit > advised_limit { :replace_sooner(tool) } else { none }
+  if has_new_scrap and interval > advised_interval { :inspect_sooner(tool) } else { none }
 }
 
-// Unseen wear, and the wear of making goods, can cost a shop one of these clocks.
-fn finest_clock_advice(workshop: Shop) -> Advice? {
-  open = try workshop.commissions.open
-  if open.commission.design is not :regulator | :chronometer { return none }
+fn wear_limit_too_high(workshop: Shop, tool: Tool, least_limit: Size) -> Advice? {
+  station = workshop.station(tool)
+  reading = station.machine.reading() else return none
+  limit = max(advised_wear_limit(reading), least_limit)
+  if station.orders.wear_limit > limit { :replace_sooner(tool) } else { none }
+}
 
+// The truer a machine is, the more a micron matters. So a part should be replaced as soon as its
+// wear is more than a tenth of the machine's reading.
+fn advised_wear_limit(reading: Microns) -> Size { reading / 10 + 1 }
+
+fn affordable_supply(workshop: Shop) -> Advice? {
+  :buy(try Upgrade.all.first_where(upgrade => workshop.can_buy(upgrade)))
+}
+
+fn best_good_stopped(workshop: Shop) -> Advice? {
   for tool in Tool.all {
-    if workshop.station(tool).orders.inspection_interval > interval_for_finest_clocks {
-      return :inspect_for_clock(tool)
+    station = workshop.station(tool)
+    best = station.machine.best_paid_good(_ => true) else continue
+    if not station.orders.wants(best) { return :resume(tool, best) }
+  }
+
+  none
+}
+
+fn rare_inspections(workshop: Shop) -> Advice? {
+  for tool in Tool.all {
+    interval = workshop.station(tool).orders.inspection_interval
+    if interval > interval_for_finest_clocks { return :inspect_for_clock(tool) }
+  }
+
+  none
+}
+
+fn goods_on_order(workshop: Shop) -> Advice? {
+  for tool in Tool.all {
+    orders = workshop.station(tool).orders
+    if Good.all.any(good => goods.suits(good, tool) and orders.wants(good)) {
+      return :stop_goods(tool)
     }
   }
 
-  :stop_goods(try Tool.all.first_where(tool => has_goods_on_order(workshop, tool)))
-}
-
-fn has_goods_on_order(workshop: Shop, tool: Tool) -> Bool {
-  Good.all.any(good => goods.suits(good, tool) and workshop.station(tool).orders.wants(good))
-}
-
-// The best-paid good that a machine may take, if that's stopped.
-fn good_to_resume(workshop: Shop, tool: Tool) -> Good? {
-  station = workshop.station(tool)
-  possible = Good.all.filter(good => station.machine.may_take(:for_sale(good)))
-  best = try possible.max_by(good => good.price)
-  if station.orders.wants(best) { none } else { best }
+  none
 }

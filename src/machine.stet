@@ -107,6 +107,11 @@ pub fn Machine.may_take(self, job: Job) -> Bool {
   is_suited and @reading() is some(error) and error <= job.tolerance()
 }
 
+// The best-paid good that it may take, of those that `is_wanted` allows.
+pub fn Machine.best_paid_good(self, is_wanted: fn(Good) -> Bool) -> Good? {
+  Good.all.filter(good => is_wanted(good) and @may_take(:for_sale(good))).max_by(good => good.price)
+}
+
 // No machine is ever too far gone to cut a part for another, so there's a way back from any drift.
 pub proof fn can_always_cut_a_part(maker: Machine, place: Place) {
   claim if maker.inspection is not none and place.tool != maker.tool {

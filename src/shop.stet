@@ -476,7 +476,7 @@ fn Shop.assign(edit self, tool: Tool) {
   } else if @commissions.wanted_from(tool) is some(commission)
       and station.machine.may_take(:commissioned(commission)) {
     station.machine.start(:commissioned(commission))
-  } else if station.best_good() is some(good) {
+  } else if station.machine.best_paid_good(good => station.orders.wants(good)) is some(good) {
     station.machine.start(:for_sale(good))
   }
 }
@@ -504,13 +504,6 @@ pub fn Shop.maker_for(self, place: Place) -> Tool? {
 fn Station.is_inspection_due(self, hour: Size) -> Bool {
   last = @machine.inspection else return true
   @is_inspection_requested or hour - last.hour >= @orders.inspection_interval
-}
-
-// The best-paid good that's on order here and that the machine may take.
-pub fn Station.best_good(self) -> Good? {
-  Good.all
-    .filter(good => @orders.wants(good) and @machine.may_take(:for_sale(good)))
-    .max_by(good => good.price)
 }
 
 fn Shop.report(edit self, event: Event) {
