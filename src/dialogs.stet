@@ -49,9 +49,15 @@ pub fn show(edit state: App) {
   dialog = state.dialog else return
   match dialog {
     :help => notice(edit state, "The Workshop Runs Itself", 80, () => ui.text(help))
-    :confirm_quit => confirm_quit(edit state)
-    :confirm_take(design) => confirm_take(edit state, design)
-    :confirm_give_up => confirm_give_up(edit state)
+    :confirm_quit => if ask(edit state, quit_question(state)) { ui.quit() }
+    :confirm_take(design) => if ask(edit state, take_question(design)) {
+      state.shop.take_commission(design)
+      state.dialog = none
+    }
+    :confirm_give_up => if ask(edit state, give_up_question(state.shop)) {
+      state.shop.give_up()
+      state.dialog = none
+    }
     :first_clock(hour) => {
       swing = pendulum[state.shop.hour % pendulum.size]
       notice(edit state, "It ticks!", 50, () => {
@@ -78,50 +84,65 @@ fn notice(edit state: App, title: Str, width: Size, body: fn()) {
   })
 }
 
-fn confirm_quit(edit state: App) {
-  (title, width, explanation): (Str, Size, Text) = match state.save_failure {
-    some(reason) => ("Quit without saving?", 76, failed_save(state.saved_hour, reason))
-    none => ("Close the shop for good?", 50, no_folder)
+// `name` is how the widgets tell one box from another, and `yes` and `no` label those keys.
+data Question {
+  name: Text,
+  title: Text,
+  text: Text,
+  yes: Text,
+  no: Text,
+  // Whether q asks to quit from here, as it does on a page.
+  hears_q: Bool,
+  width: Size = 50,
+}
+
+// Returns whether the player has pressed y. Escape and n close the question.
+fn ask(edit state: App, question: Question) -> Bool {
+  var is_yes = false
+  ui.dialog(question.name, question.title, width: :fixed(question.width), gap: 1, () => {
+    ui.text(question.text)
+    is_yes = ui.is_pressed(:char('y'), help: question.yes)
+    if ui.is_pressed(:char('n'), help: question.no) or ui.is_pressed(:escape) {
+      state.dialog = none
+    }
+
+    if question.hears_q and ui.is_pressed(:char('q')) { state.request_quit() }
+    ui.key_help()
+  })
+
+  is_yes
+}
+
+fn quit_question(state: App) -> Question {
+  (title, text, width): (Text, Text, Size) = match state.save_failure {
+    some(reason) => ("Quit without saving?", failed_save(state.saved_hour, reason), 76)
+    none => ("Close the shop for good?", no_folder, 50)
   }
 
-  ui.dialog("quit", title, width: :fixed(width), gap: 1, () => {
-    ui.text(explanation)
-    if ui.is_pressed(:char('y'), help: "quit") { ui.quit() }
-    if ui.is_pressed(:char('n'), help: "stay") or ui.is_pressed(:escape) { state.dialog = none }
-    ui.key_help()
-  })
+  Question { name: "quit", title, text, yes: "quit", no: "stay", hears_q: false, width }
 }
 
-fn confirm_take(edit state: App, design: Design) {
-  ui.dialog("take", "Take the {design.title}?", width: :fixed(50), gap: 1, () => {
-    ui.text("Its outlay of ${design.outlay.with_commas()} is paid now, and is never returned.")
-    if ui.is_pressed(:char('y'), help: "take it") {
-      state.shop.take_commission(design)
-      state.dialog = none
-    }
-
-    if ui.is_pressed(:char('n'), help: "go back") or ui.is_pressed(:escape) { state.dialog = none }
-    if ui.is_pressed(:char('q')) { state.request_quit() }
-    ui.key_help()
-  })
+fn take_question(design: Design) -> Question {
+  Question {
+    name: "take",
+    title: "Take the {design.title}?",
+    text: "Its outlay of ${design.outlay.with_commas()} is paid now, and is never returned.",
+    yes: "take it",
+    no: "go back",
+    hears_q: true,
+  }
 }
 
-fn confirm_give_up(edit state: App) {
-  open = state.shop.commissions.open else panic("the shop waits while it asks")
-  title = "Give up the {open.commission.design.title}?"
-  ui.dialog("give up", title, width: :fixed(50), gap: 1, () => {
-    ui.text(
-      "There will be no fee, and the outlay isn't returned. Its pieces will count toward ordinary clocks."
-    )
-    if ui.is_pressed(:char('y'), help: "give up") {
-      state.shop.give_up()
-      state.dialog = none
-    }
-
-    if ui.is_pressed(:char('n'), help: "keep it") or ui.is_pressed(:escape) { state.dialog = none }
-    if ui.is_pressed(:char('q')) { state.request_quit() }
-    ui.key_help()
-  })
+fn give_up_question(workshop: Shop) -> Question {
+  open = workshop.commissions.open else panic("the shop waits while it asks")
+  Question {
+    name: "give up",
+    title: "Give up the {open.commission.design.title}?",
+    text: "There will be no fee, and the outlay isn't returned. Its pieces will count toward ordinary clocks.",
+    yes: "give up",
+    no: "keep it",
+    hears_q: true,
+  }
 }
 
 fn failed_save(saved_hour: Size?, reason: Str) -> Text {
