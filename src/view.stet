@@ -2,10 +2,10 @@
 import extra/term_ui as ui
 import ./app { App, Page }
 import ./dialogs
-import ./pages/catalog
 import ./pages/clocks
 import ./pages/floor
-import ./pages/pedigree
+import ./pages/goods
+import ./pages/ledger
 import ./pages/supplies
 import ./widgets
 
@@ -22,9 +22,9 @@ pub fn show(edit state: App) {
   if state.save_failure is some(reason) { ui.label(" Not saved: {reason}", style: widgets.bad) }
   ui.with_size((_, rows) => match state.page {
     :floor => floor.show(edit state, rows)
-    :goods => catalog.show(edit state)
+    :goods => goods.show(edit state)
     :supplies => supplies.show(edit state)
-    :ledger => pedigree.show(edit state)
+    :ledger => ledger.show(edit state)
     :clocks => clocks.show(edit state)
   })
 

@@ -1,8 +1,8 @@
-// The commissions that are on offer, the one that's open, and the clocks that were delivered.
+// The Clocks page: the commissions on offer, the one that's open, and the delivered clocks.
 import extra/term_ui as ui
 import extra/tui { Style }
-import ./bulletin
-import ./pedigree
+import ./floor/bulletin
+import ./ledger
 import ../app { App, Choice }
 import ../commissions { Design }
 import ../parts { Serial }
@@ -134,7 +134,7 @@ fn delivery_columns(kind: Str, date: Str, worst: Str, style: Style) {
 
 fn piece_row(workshop: Shop, serial: Serial) {
   part = workshop.ledger.parts[serial]
-  ui.label(pedigree.name(serial, part).pad_end(17) + "{part.error} µm".pad_start(5))
+  ui.label(ledger.name(serial, part).pad_end(17) + "{part.error} µm".pad_start(5))
 }
 
 fn offer_columns(title: Str, values: [Text; 4], style: Style) {

@@ -1,8 +1,8 @@
-// The shop floor: each machine, what its last inspection found, and its standing orders.
+// The Floor page: each machine, what its last inspection found, and its standing orders.
 import extra/term_ui as ui
 import extra/tui { Style }
-import ./art
-import ./bulletin
+import ./floor/art
+import ./floor/bulletin
 import ../app { App }
 import ../goods
 import ../machine { Machine, Place }

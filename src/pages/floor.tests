@@ -1,4 +1,4 @@
-// The machines, their orders and their replacements. What's under them is in bulletin.tests.
+// The machines, their orders and their replacements. The rest is in floor/bulletin.tests.
 import ../orders { Orders }
 import ../testing/player { Player, down, right, squeezed, up }
 import ../testing/saves

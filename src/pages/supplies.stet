@@ -1,4 +1,4 @@
-// The upgrades that the shop has, and the next of each that it can buy.
+// The Supplies page: the upgrades that the shop has, and the next of each that it can buy.
 import extra/term_ui as ui
 import ../app { App }
 import ../upgrades { Level, Upgrade }

@@ -1,4 +1,4 @@
-// The goods, and which machines have a standing order to make each.
+// The Goods page: what the shop can sell, and which machines have a standing order to make each.
 import extra/term_ui as ui
 import extra/tui { Style }
 import ../app { App }

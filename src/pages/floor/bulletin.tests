@@ -1,7 +1,7 @@
-import ../machine { Place }
-import ../testing/heeding
-import ../testing/player { Player, down, left, right, up }
-import ../testing/saves
+import ../../machine { Place }
+import ../../testing/heeding
+import ../../testing/player { Player, down, left, right, up }
+import ../../testing/saves
 
 test "the floor shows the goal, the foreman's advice and the news" {
   var player = Player()

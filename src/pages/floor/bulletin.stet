@@ -1,13 +1,13 @@
 // What's under the machines: the next goal, the foreman's advice and the news.
 import extra/term_ui as ui
 import extra/tui { Run, Style }
-import ../foreman { Advice }
-import ../goods { Good, pieces_per_clock }
-import ../ledger { Ledger }
-import ../parts { Microns, Tool }
-import ../shop { Event, News, Shop }
-import ../upgrades
-import ../widgets
+import ../../foreman { Advice }
+import ../../goods { Good, pieces_per_clock }
+import ../../ledger { Ledger }
+import ../../parts { Microns, Tool }
+import ../../shop { Event, News, Shop }
+import ../../upgrades
+import ../../widgets
 
 pub fn show(workshop: Shop) {
   ui.label(" {goal(workshop)}", style: widgets.strong)

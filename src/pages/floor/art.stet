@@ -1,6 +1,6 @@
 // Pictures of the machines. The first of each is at rest, and the others take turns while it cuts.
 import extra/tui { Frame, Style }
-import ../parts { Tool }
+import ../../parts { Tool }
 
 pub const height = 4
 const width = 18

@@ -1,4 +1,4 @@
-// The ledger: every part that the shop has had, and the family tree of the one that's selected.
+// The Ledger page: every part that the shop has had, and the family tree of the selected one.
 import extra/term_ui as ui
 import ../app { App }
 import ../commissions { Commissions }
