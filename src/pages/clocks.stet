@@ -1,13 +1,12 @@
 // The Clocks page: the commissions on offer, the one that's open, and the delivered clocks.
 import extra/term_ui as ui
 import extra/tui { Style }
-import ./floor/bulletin
-import ./ledger
 import ../app { App, Choice }
 import ../commissions { Design }
 import ../parts { Serial }
 import ../shop { Shop }
 import ../widgets
+import ../wording
 
 pub fn show(edit state: App) {
   claim identical(state.shop, old state.shop)
@@ -23,7 +22,7 @@ pub fn show(edit state: App) {
   })
 
   ui.label(
-    " {bulletin.commission_goal(state.shop) else "No commission is open."}",
+    " {wording.commission_goal(state.shop) else "No commission is open."}",
     style: widgets.strong,
   )
 
@@ -134,7 +133,7 @@ fn delivery_columns(kind: Str, date: Str, worst: Str, style: Style) {
 
 fn piece_row(workshop: Shop, serial: Serial) {
   part = workshop.ledger.parts[serial]
-  ui.label(ledger.name(serial, part).pad_end(17) + "{part.error} µm".pad_start(5))
+  ui.label(wording.part_name(serial, part).pad_end(17) + "{part.error} µm".pad_start(5))
 }
 
 fn offer_columns(title: Str, values: [Text; 4], style: Style) {

@@ -5,6 +5,7 @@ import ../commissions { Commissions }
 import ../ledger { Ledger, Part }
 import ../parts { Serial, Slot, Tool }
 import ../widgets
+import ../wording
 
 const generations_shown = 3
 
@@ -14,7 +15,7 @@ pub fn show(edit state: App) {
       count = state.shop.ledger.parts.size
       state.serial = ui.list("parts", count, state.serial, serial => {
         part = state.shop.ledger.parts[serial]
-        widgets.pair(name(serial, part), "{part.error} µm ")
+        widgets.pair(wording.part_name(serial, part), "{part.error} µm ")
       })
     })
 
@@ -45,16 +46,9 @@ fn visit_parent(edit state: App, slot: Slot) {
   state.serial = maker.setup.part(slot).serial
 }
 
-pub fn name(serial: Serial, part: Part) -> Text {
-  match part.kind {
-    :machine_part(slot) => "#{serial} {slot.name}"
-    :clock_part(good) | :commissioned_part(good, _) => "#{serial} {good.name}"
-  }
-}
-
 fn details(records: Ledger, clocks: Commissions, serial: Serial) {
   part = records.parts[serial]
-  widgets.pair(name(serial, part), "generation {part.generation}", widgets.strong)
+  widgets.pair(wording.part_name(serial, part), "generation {part.generation}", widgets.strong)
   :cut(maker) = part.origin else return ui.label("It came with the shop, at {part.error} µm.")
   ui.label("Cut on the {maker.tool.name}, {widgets.date(maker.hour)}")
   ui.label("{part.origin.error()} µm as cut, {fate(part)}")

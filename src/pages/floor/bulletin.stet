@@ -8,6 +8,7 @@ import ../../parts { Microns, Tool }
 import ../../shop { Event, News, Shop }
 import ../../upgrades
 import ../../widgets
+import ../../wording
 
 pub fn show(workshop: Shop) {
   ui.label(" {goal(workshop)}", style: widgets.strong)
@@ -37,25 +38,8 @@ fn items_on_last_line(news: [News]) -> Size {
   max(news.size - 1 - last_other, 1)
 }
 
-// How far along the open commission is.
-pub fn commission_goal(workshop: Shop) -> Text? {
-  open = try workshop.commissions.open
-  design = open.commission.design
-  name = design.title[..1].upper_ascii() + design.title[1..]
-  counts = progress(open.pieces.map(serials => serials.size))
-  hours = open.deadline - workshop.hour
-  "{name}, {design.tolerance} µm: {counts}, {hours / 24}d {hours % 24}h left"
-}
-
-// `counts` has each machine's pieces.
-fn progress(counts: [Int]) -> Text {
-  Tool.all
-    .map(tool => "{counts[Int(tool)]}/{pieces_per_clock} {goods.clock_part(tool).name}s")
-    .join(", ")
-}
-
 fn goal(workshop: Shop) -> Text {
-  if commission_goal(workshop) is some(text) { return text }
+  if wording.commission_goal(workshop) is some(text) { return text }
   if next_good(workshop) is some(good) {
     return "Next: a {good.title}, within {good.tolerance} µm. Clock parts need {goods.clock_part_tolerance} µm."
   }
@@ -64,7 +48,7 @@ fn goal(workshop: Shop) -> Text {
   on_hand = Tool.all.map(
     tool => min(workshop.ordinary_pieces(tool) - clocks * pieces_per_clock, pieces_per_clock)
   )
-  "Clock no. {clocks + 1}: {progress(on_hand)}, each within {goods.clock_part_tolerance} µm."
+  "Clock no. {clocks + 1}: {wording.progress(on_hand)}, each within {goods.clock_part_tolerance} µm."
 }
 
 // The next rung of the ladder, or none once only clock parts are left.
