@@ -37,9 +37,12 @@ pub type Dialog =
 // save_rules.stet answers. Once the save for that has worked, the game is over.
 pub type Stage = playing | quit_requested | saved_and_quit
 
-// The cursor on the Clocks page. `clock` is a position among the deliveries, oldest first, so the
-// cursor stays on its clock when another is delivered.
-pub type Choice = offer(Design) | delivery(clock: Size) | piece(clock: Size, at: Size)
+// `clock` is a position among the deliveries, oldest first, so the cursor stays on its clock when
+// another is delivered.
+pub type ClocksCursor = offer(Design) | delivery(clock: Size) | piece(clock: Size, at: Size)
+
+// Somewhere that Left goes back to from the Ledger.
+pub type Stop = part(Serial) | clocks_page(ClocksCursor)
 
 pub data App {
   shop: Shop,
@@ -56,10 +59,10 @@ pub data App {
   dial: Dial = :passes,
   good: Good = :hinge,
   upgrade: Upgrade = :hands,
-  choice: Choice = :offer(:mantel),
+  clocks_cursor: ClocksCursor = :offer(:mantel),
   serial: Serial = 0,
-  // The parts that the player came through to reach this ancestor.
-  trail: List<Serial> = [],
+  // How the player came to that part in the Ledger, with the latest stop last.
+  trail: List<Stop> = [],
 }
 
 // The shop waits for a player who is reading, but not for one who has yet to see the first clock.
@@ -73,18 +76,20 @@ pub fn App.run_hour(edit self) {
 
 pub fn App.request_quit(edit self) { @stage = :quit_requested }
 
+// Opens a page by its key. The Clocks page opens among its offers, and the Ledger at its newest
+// part.
 pub fn App.open(edit self, page: Page) {
   @page = page
-  if @choice is not :offer(_) { @choice = :offer(:mantel) }
+  if page is :clocks and @clocks_cursor is not :offer(_) { @clocks_cursor = :offer(:mantel) }
   if page is :ledger {
     @serial = @shop.ledger.parts.size - 1
     @trail.clear()
   }
 }
 
-// This leaves the cursor on the Clocks page where it is, to come back to.
+// Goes from the Clocks page to one of a clock's parts.
 pub fn App.open_in_ledger(edit self, serial: Serial) {
   @page = :ledger
   @serial = serial
-  @trail.clear()
+  @trail = [:clocks_page(@clocks_cursor)]
 }

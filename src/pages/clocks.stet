@@ -1,7 +1,7 @@
 // The Clocks page: the commissions on offer, the one that's open, and the delivered clocks.
 import extra/term_ui as ui
 import extra/tui { Style }
-import ../app { App, Choice }
+import ../app { App, ClocksCursor }
 import ../commissions { Design }
 import ../parts { Serial }
 import ../shop { Shop }
@@ -14,10 +14,10 @@ pub fn show(edit state: App) {
   ui.panel("Commissions", height: :fit, padding: (1, 0), () => {
     offer_columns("  Commission", ["Tolerance", "Days", "Outlay", "Fee"], widgets.strong)
     for design in Design.all {
-      offer_row(state.shop, design, state.choice == :offer(design))
+      offer_row(state.shop, design, state.clocks_cursor == :offer(design))
     }
 
-    (text, style) = prospect(state.shop, state.choice)
+    (text, style) = prospect(state.shop, state.clocks_cursor)
     ui.label(text, style: style)
   })
 
@@ -27,7 +27,7 @@ pub fn show(edit state: App) {
   )
 
   // These come before the lists, so that Up can leave the top of one.
-  match state.choice {
+  match state.clocks_cursor {
     :offer(design) => offer_keys(edit state, design)
     :delivery(clock) => delivery_keys(edit state, clock)
     :piece(clock, at) => piece_keys(edit state, clock, at)
@@ -42,11 +42,11 @@ pub fn show(edit state: App) {
 fn offer_keys(edit state: App, design: Design) {
   delivered = state.shop.commissions.delivered.size
   if design == Design.all.last() and delivered > 0 and ui.is_pressed(:down) {
-    state.choice = :delivery(delivered - 1)
+    state.clocks_cursor = :delivery(delivered - 1)
     return
   }
 
-  state.choice = :offer(Design.all[widgets.step(Int(design), Design.all.size, :up, :down)])
+  state.clocks_cursor = :offer(Design.all[widgets.step(Int(design), Design.all.size, :up, :down)])
   if state.shop.refusal(design) is none and ui.is_pressed(:enter) {
     state.dialog = :confirm_take(design)
   }
@@ -55,14 +55,14 @@ fn offer_keys(edit state: App, design: Design) {
 fn delivery_keys(edit state: App, clock: Size) {
   is_newest = clock == state.shop.commissions.delivered.size - 1
   if ui.is_pressed(:left) or (is_newest and ui.is_pressed(:up)) {
-    state.choice = :offer(:chronometer)
+    state.clocks_cursor = :offer(:chronometer)
   }
 
-  if ui.is_pressed(:enter) or ui.is_pressed(:right) { state.choice = :piece(clock, 0) }
+  if ui.is_pressed(:enter) or ui.is_pressed(:right) { state.clocks_cursor = :piece(clock, 0) }
 }
 
 fn piece_keys(edit state: App, clock: Size, at: Size) {
-  if ui.is_pressed(:left) { state.choice = :delivery(clock) }
+  if ui.is_pressed(:left) { state.clocks_cursor = :delivery(clock) }
   if ui.is_pressed(:enter) {
     state.open_in_ledger(state.shop.commissions.delivered[clock].serials()[at])
   }
@@ -76,7 +76,7 @@ fn deliveries(edit state: App) {
 
   newest = count - 1
   delivery_columns("Clock", "Date", "Worst", widgets.strong)
-  match state.choice {
+  match state.clocks_cursor {
     :offer(_) => first_rows(count, row => delivery_row(state.shop, newest - row))
     :delivery(clock) => {
       row = ui.list(
@@ -86,14 +86,14 @@ fn deliveries(edit state: App) {
         takes_focus: false,
         row => delivery_row(state.shop, newest - row),
       )
-      state.choice = :delivery(newest - row)
+      state.clocks_cursor = :delivery(newest - row)
     }
     :piece(clock, _) => delivery_row(state.shop, clock)
   }
 }
 
 fn pieces(edit state: App) {
-  match state.choice {
+  match state.clocks_cursor {
     :offer(_) => if not state.shop.commissions.delivered.is_empty() {
       ui.text("Go down past the offers to choose a clock.", style: widgets.muted)
     }
@@ -110,7 +110,7 @@ fn pieces(edit state: App) {
         takes_focus: false,
         row => piece_row(state.shop, serials[row]),
       )
-      state.choice = :piece(clock, row)
+      state.clocks_cursor = :piece(clock, row)
     }
   }
 }
@@ -157,8 +157,8 @@ fn offer_row(workshop: Shop, design: Design, is_selected: Bool) {
 }
 
 // What Enter would do, or why it wouldn't.
-fn prospect(workshop: Shop, choice: Choice) -> (Text, Style) {
-  design = match choice {
+fn prospect(workshop: Shop, cursor: ClocksCursor) -> (Text, Style) {
+  design = match cursor {
     :offer(offered) => offered
     :delivery(_) => return ("Enter goes to this clock's parts.", widgets.plain)
     :piece(_, _) => return ("Enter shows this part in the Ledger.", widgets.plain)

@@ -33,16 +33,16 @@ pub fn show(edit state: App) {
 }
 
 fn go_back(edit state: App) {
-  if state.trail.pop() is some(child) {
-    state.serial = child
-  } else if state.choice is :piece(_, _) {
-    state.page = :clocks
+  stop = state.trail.pop() else return
+  match stop {
+    :part(child) => state.serial = child
+    :clocks_page(cursor) => (state.page, state.clocks_cursor) = (:clocks, cursor)
   }
 }
 
 fn visit_parent(edit state: App, slot: Slot) {
   :cut(maker) = state.shop.ledger.parts[state.serial].origin else return
-  state.trail.push(state.serial)
+  state.trail.push(:part(state.serial))
   state.serial = maker.setup.part(slot).serial
 }
 
