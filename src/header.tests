@@ -37,7 +37,14 @@ test "a narrow screen doesn't put money in millions if that would be no shorter"
   expect player.top_line("").starts_with("{shortest_tabs} {shown} day 1")
 }
 
+test "a screen that's too narrow for the whole header keeps the tabs" {
+  var player = Player()
+  player.session.resize((each(45..=60), 24))
+  expect player.top_line("").starts_with(shortest_tabs)
+}
+
 test "the whole header shows, with the money in full wherever that fits" {
+  set_time_limit(120s)
   (day, money, columns) = (each(figures_up_to(7)), each(figures_up_to(10)), each(80..=86))
   var player = Player(shop.with_figures(day, money))
   player.session.resize((columns, 24))

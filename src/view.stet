@@ -2,6 +2,7 @@
 import extra/term_ui as ui
 import ./app { App, Page }
 import ./dialogs
+import ./header
 import ./pages/clocks
 import ./pages/floor
 import ./pages/goods
@@ -18,7 +19,7 @@ pub fn show(edit state: App) {
 
   if state.is_running() and ui.every("hour", state.speed.beat()) { state.run_hour() }
 
-  header(state)
+  header.show(state)
   if state.save_failure is some(reason) { ui.label(" Not saved: {reason}", style: widgets.bad) }
   ui.with_size((_, rows) => match state.page {
     :floor => floor.show(edit state, rows)
@@ -43,50 +44,4 @@ pub fn show(edit state: App) {
   }
 
   dialogs.show(edit state)
-}
-
-fn header(state: App) {
-  ui.with_size(height: :fixed(1), (width, _) => ui.row(gap: 1, padding: (1, 0), () => {
-    for page, tab in tabs(state, width) {
-      ui.label(tab, style: if page == Int(state.page) { widgets.selected } else { widgets.plain })
-    }
-
-    ui.with_size(height: :fixed(1), (columns, _) => status(state, columns))
-  }))
-}
-
-// The pages' names are shortened before the money is.
-fn tabs(state: App, width: Size) -> List<Text> {
-  figures = "${state.shop.books.money.with_commas()}  {widgets.date(state.shop.hour)} paused"
-  for times in 0..2 {
-    names = shortened_tabs(times)
-    if " {names.join(" ")}  {figures} ".size <= width { return names }
-  }
-
-  shortened_tabs(2)
-}
-
-fn shortened_tabs(times: Size) -> List<Text> {
-  Page.all.map(page => "{page.key}:{page.titles[times]}") + ["?:Help"]
-}
-
-fn status(state: App, columns: Size) {
-  date = widgets.date(state.shop.hour)
-
-  // Room is always kept for "paused", so that pausing doesn't change how the money is shown.
-  room = columns - " $  {date} paused".size
-  ui.row(gap: 1, () => {
-    ui.spacer()
-    ui.label("${amount(state.shop.books.money, room)} ", style: widgets.good)
-    ui.label(date)
-    ui.label(
-      if state.is_paused { "paused" } else { " {state.speed.factor}×" },
-      style: widgets.warning,
-    )
-  })
-}
-
-fn amount(money: Size, room: Int) -> Text {
-  (in_full, shortened) = (money.with_commas(), widgets.millions(money))
-  if in_full.size <= max(room, shortened.size) { in_full } else { shortened }
 }
