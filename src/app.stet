@@ -74,7 +74,11 @@ pub fn App.run_hour(edit self) {
   if not had_clock and @shop.clocks() > 0 { @dialog = :first_clock(@shop.hour) }
 }
 
-pub fn App.request_quit(edit self) { @stage = :quit_requested }
+pub fn App.request_quit(edit self) {
+  claim identical(@shop, old @shop)
+
+  @stage = :quit_requested
+}
 
 // Opens a page by its key. The Clocks page opens among its offers, and the Ledger at its newest
 // part.

@@ -1,7 +1,7 @@
 import bytes
 import system { FakeDisk }
-import ./saving
 import ./app { Page }
+import ./saving
 import ./testing/player { Player, down, left, squeezed, up }
 import ./testing/saves
 

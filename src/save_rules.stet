@@ -44,7 +44,8 @@ fn autosave(edit state: App, home: LockedFolder) {
   if try_to_save(edit state, home) and state.dialog is some(:confirm_quit) { state.dialog = none }
 }
 
-// Quits if that would lose no play.
+// Quits if that would lose no play. Orders that are given before the first hour don't count as
+// play.
 fn quit_or_ask(edit state: App, home: read LockedFolder?) {
   claim identical(state.shop, old state.shop)
 
